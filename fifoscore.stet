@@ -1,0 +1,3 @@
+// Replays the push and pop trace of a bounded queue against a plain model of it.
+
+pub module
