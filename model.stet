@@ -1,0 +1,63 @@
+// The plain model of a bounded queue.
+
+import ./trace { Event }
+
+// A queue that behaves. Drive it to get a trace that's known to be good.
+pub type Model<T: Key + Copy + Owned> { pub readonly capacity: Size, values: Deque<T> }
+  claim 0 <= @values.size <= @capacity
+
+pub fn Model.new(capacity: Size) -> Model<T> {
+  claim result.capacity == capacity and result.contents().size == 0
+
+  Model { capacity, values: Deque() }
+}
+
+pub fn Model.occupancy(self) -> Size {
+  claim result == @contents().size and 0 <= result <= @capacity
+
+  @values.size
+}
+
+pub fn Model.is_empty(self) -> Bool { @values.is_empty() }
+
+pub fn Model.is_full(self) -> Bool { @values.size == @capacity }
+
+// Returns a copy of the values in the queue, oldest first.
+pub fn Model.contents(self) -> List<T> { @values.into_list() }
+
+pub fn Model.oldest(self) -> read T? { @values.first() }
+
+// Runs one clock edge, and returns what a monitor would have captured. A push on a full queue is
+// refused. A pop on an empty one is held back, so the event has no pop.
+pub fn Model.drive(edit self, cycle: Int, take push: T? = none, pop: Bool = false) -> Event<T> {
+  spec before = (old self).contents()
+  spec has_room = before.size < old @capacity
+
+  claim @capacity == old @capacity and result.cycle == cycle
+  claim result.empty == (before.size == 0) and result.full == not has_room
+  claim result.count == before.size
+  claim if pop and before.size > 0 {
+    result.pop == :returned(before[0])
+  } else {
+    result.pop is none
+  }
+
+  claim if old push is some(value) {
+    if has_room { result.push == :accepted(value) } else { result.push == :refused(value) }
+  } else {
+    result.push is none
+  }
+
+  spec kept = if result.pop is none { before } else { before[1..] }
+  claim @contents() == if result.push is some(:accepted(value)) { kept + [value] } else { kept }
+
+  was_full = @is_full()
+  var event = Event<T> { cycle, empty: @is_empty(), full: was_full, count: @occupancy() }
+  if pop and @values.pop_front() is some(value) { event.pop = :returned(value) }
+  if push is some(value) {
+    event.push = if was_full { :refused(value) } else { :accepted(value) }
+    if not was_full { @values.push_back(value) }
+  }
+
+  event
+}
