@@ -5,10 +5,72 @@ pub module
 must be proved
 must only panic explicitly
 
+import ./faults { find_fault }
 import ./model
 import ./trace
+import ./verdict
 
 pub type Event<T> = trace.Event<T>
 pub type Push<T> = trace.Push<T>
 pub type Pop<T> = trace.Pop<T>
 pub type Model<T: Key + Copy + Owned> = model.Model<T>
+pub type Verdict<T> = verdict.Verdict<T>
+pub type Summary = verdict.Summary
+pub type Mismatch<T> = verdict.Mismatch<T>
+pub type Fault<T> = verdict.Fault<T>
+
+// Checks a whole trace of a queue that starts empty.
+pub fn replay<T: Key + Copy + Owned>(capacity: Size, events: [Event<T>]) -> Verdict<T> {
+  var board = Scoreboard<T>.new(capacity)
+  for event in events { board.observe(event) }
+  board.verdict()
+}
+
+// A replay that's given one event at a time, for a trace that's too long to keep in memory.
+pub type Scoreboard<T: Key + Copy + Owned> {
+  queue: Model<T>,
+  last_cycle: Int? = none,
+  summary: Summary = Summary {},
+  mismatch: Mismatch<T>? = none,
+}
+
+pub fn Scoreboard.new(capacity: Size) -> Scoreboard<T> {
+  Scoreboard { queue: Model<T>.new(capacity) }
+}
+
+// Checks the next event. After a mismatch the model no longer says what the design holds, so later
+// events are ignored.
+pub fn Scoreboard.observe(edit self, event: Event<T>) {
+  if @mismatch is not none { return }
+  if @fault_in(event) is some(fault) {
+    index = @summary.events
+    @mismatch = Mismatch { index, cycle: event.cycle, fault, contents: @queue.contents() }
+  } else {
+    @advance(event)
+  }
+}
+
+// Returns the verdict on the events so far. More can be observed afterward.
+pub fn Scoreboard.verdict(self) -> Verdict<T> {
+  if @mismatch is some(mismatch) { :failed(mismatch) } else { :passed(@summary) }
+}
+
+fn Scoreboard.fault_in(self, event: Event<T>) -> Fault<T>? {
+  // A trace that's out of order could hide a pop that really came before its push.
+  if @last_cycle is some(last) and event.cycle < last { return :earlier_than(last) }
+  find_fault(@queue, event)
+}
+
+// Has the model do what a faultless event did.
+fn Scoreboard.advance(edit self, event: Event<T>) {
+  push: T? = if event.push is some(:accepted(value)) { value } else { none }
+  _ = @queue.drive(event.cycle, push, pop: event.pop is not none)
+  @last_cycle = event.cycle
+
+  @summary.events += 1
+  @summary.remaining = @queue.occupancy()
+  if @summary.remaining > @summary.peak {
+    @summary.peak = @summary.remaining
+    @summary.peak_cycle = event.cycle
+  }
+}

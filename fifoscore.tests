@@ -1,0 +1,90 @@
+fn push(cycle: Int, value: Int) -> Event<Int> { Event { cycle, push: :accepted(value) } }
+
+fn pop(cycle: Int, value: Int) -> Event<Int> { Event { cycle, pop: :returned(value) } }
+
+// Fills a queue of two with some values, and returns what's wrong with the event that follows.
+fn fault_after(held: [Int], event: Event<Int>) -> Fault<Int>? {
+  :failed(mismatch) = replay(2, held.map(value => push(0, value)) + [event]) else return none
+  mismatch.fault
+}
+
+test "a good trace reports its peak, and the cycle that first reached it" {
+  events = [push(1, 7), push(2, 8), pop(5, 7), push(6, 9), pop(7, 8)]
+  expect replay(4, events) == :passed(Summary { events: 5, peak: 2, peak_cycle: 2, remaining: 1 })
+}
+
+test "an empty trace passes" {
+  expect replay<Int>(4, []) == :passed(Summary { events: 0, peak: 0, peak_cycle: none })
+}
+
+test "only the first mismatch is reported, with what the model held before it" {
+  events = [push(1, 7), push(2, 8), pop(5, 8), pop(6, 7), pop(7, 0)]
+  expect replay(4, events)
+    == :failed(Mismatch { index: 2, cycle: 5, fault: :wrong_value(8), contents: [7, 8] })
+}
+
+test "a pop on an empty queue fails, flagged or not" {
+  expect fault_after([], pop(1, 7)) == :unflagged_underflow(7)
+  expect fault_after([], Event { cycle: 1, pop: :underflow(7) }) == :underflow
+}
+
+test "an underflow flag fails if there was a value to pop" {
+  expect fault_after([7], Event { cycle: 1, pop: :underflow(7) }) == :false_underflow
+}
+
+test "a push has to be refused exactly when the queue is full" {
+  refusal = Event<Int> { cycle: 1, push: :refused(9) }
+  expect fault_after([7, 8], push(1, 9)) == :overflow(9)
+  expect fault_after([7, 8], refusal) is none
+  expect fault_after([7], refusal) == :false_refusal(9)
+}
+
+test "each flag that was captured is checked" {
+  expect fault_after([], Event { cycle: 1, empty: false }) == :wrong_empty(false)
+  expect fault_after([7], Event { cycle: 1, empty: true }) == :wrong_empty(true)
+  expect fault_after([7], Event { cycle: 1, full: true }) == :wrong_full(true)
+  expect fault_after([7, 8], Event { cycle: 1, full: false }) == :wrong_full(false)
+  expect fault_after([7], Event { cycle: 1, count: -1 }) == :wrong_count(-1)
+  expect fault_after([7], Event { cycle: 1, empty: false, full: false, count: 1 }) is none
+}
+
+test "a push and a pop in one event both see the queue from before it" {
+  both = Event<Int> { cycle: 1, push: :accepted(7), pop: :returned(7) }
+  expect fault_after([], both) == :unflagged_underflow(7)
+  expect fault_after([7], both) is none
+  expect fault_after([7, 8], both) == :overflow(7)
+}
+
+test "events that share a cycle are replayed in order" {
+  events = [push(1, 7), pop(1, 7), push(2, 8), pop(3, 8), push(3, 9)]
+  expect replay(1, events) == :passed(Summary { events: 5, peak: 1, peak_cycle: 1, remaining: 1 })
+}
+
+test "a cycle may be any number, but can't go back" {
+  expect replay(1, [push(Int.min_value(), 7), pop(Int.max_value(), 7)]) is :passed(_)
+  expect replay(1, [push(5, 7), pop(3, 7)])
+    == :failed(Mismatch { index: 1, cycle: 3, fault: :earlier_than(5), contents: [7] })
+}
+
+test "of several faults in one event, the cycle comes first, then the flags, the pop and the push" {
+  var event = Event { ..pop(-1, 8), push: :accepted(9), empty: true, full: false, count: 0 }
+  expect fault_after([7, 8], event) == :earlier_than(0)
+  event.cycle = 1
+  expect fault_after([7, 8], event) == :wrong_empty(true)
+  event.empty = none
+  expect fault_after([7, 8], event) == :wrong_full(false)
+  event.full = none
+  expect fault_after([7, 8], event) == :wrong_count(0)
+  event.count = none
+  expect fault_after([7, 8], event) == :wrong_value(8)
+}
+
+test "a scoreboard gives a verdict at any point, and never forgets a mismatch" {
+  var board = Scoreboard<Text>.new(2)
+  board.observe(Event { cycle: 1, push: :accepted("a") })
+  expect board.verdict() is :passed(Summary { remaining: 1, .. })
+
+  board.observe(Event { cycle: 2, pop: :returned("b") })
+  board.observe(Event { cycle: 3, pop: :returned("a") })
+  expect board.verdict() is :failed(Mismatch { cycle: 2, .. })
+}

@@ -1,0 +1,43 @@
+// What a replay reports.
+
+pub type Verdict<T> = passed(Summary) | failed(Mismatch<T>)
+
+pub data Summary {
+  events: Int = 0,
+  // The most values that the queue held, and the cycle whose push first got it there. That's none
+  // if it never held any.
+  peak: Size = 0,
+  peak_cycle: Int? = none,
+  // How many values were still in the queue when the trace ended.
+  remaining: Size = 0,
+}
+
+// The first event that the model disagrees with.
+pub data Mismatch<T> {
+  // The event's position in the trace, from 0. It tells apart events that share a cycle.
+  index: Int,
+  cycle: Int,
+  fault: Fault<T>,
+  // What the model held just before the event, oldest first.
+  contents: List<T>,
+}
+
+// Each case holds what the trace showed. What it should have shown follows from the contents.
+pub type Fault<T> =
+  // The event's cycle is earlier than this one, which is that of the event before it.
+  | earlier_than(Int)
+  | wrong_empty(Bool)
+  | wrong_full(Bool)
+  | wrong_count(Int)
+  // A pop returned this, and not the oldest value.
+  | wrong_value(T)
+  // A pop on an empty queue was flagged as an underflow.
+  | underflow
+  // A pop on an empty queue returned this as if it were good.
+  | unflagged_underflow(T)
+  // A pop was flagged as an underflow, though the queue wasn't empty.
+  | false_underflow
+  // A full queue accepted this.
+  | overflow(T)
+  // A queue with room refused this.
+  | false_refusal(T)
