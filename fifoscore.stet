@@ -7,6 +7,7 @@ must only panic explicitly
 
 import ./faults { find_fault }
 import ./model
+import ./rules { is_correct, leaves, may_follow, occupancy, peaks_at }
 import ./trace
 import ./verdict
 
@@ -21,8 +22,22 @@ pub type Fault<T> = verdict.Fault<T>
 
 // Checks a whole trace of a queue that starts empty.
 pub fn replay<T: Key + Copy + Owned>(capacity: Size, events: [Event<T>]) -> Verdict<T> {
+  claim (result is :passed(_)) == is_correct(capacity, events)
+  claim if result is :passed(summary) { summarizes(summary, events) }
+  claim if result is :failed(mismatch) { is_first_mismatch(mismatch, capacity, events) }
+
   var board = Scoreboard<T>.new(capacity)
-  for event in events { board.observe(event) }
+  for at, event in events {
+    invariant board.queue.capacity == capacity
+    invariant if board.mismatch is some(mismatch) {
+      is_first_mismatch(mismatch, capacity, events)
+    } else {
+      is_correct(capacity, events[..at]) and board.is_after(events[..at])
+    }
+
+    board.observe(event)
+  }
+
   board.verdict()
 }
 
@@ -73,4 +88,30 @@ fn Scoreboard.advance(edit self, event: Event<T>) {
     @summary.peak = @summary.remaining
     @summary.peak_cycle = event.cycle
   }
+}
+
+spec fn summarizes<T: Copy>(summary: Summary, events: [Event<T>]) -> Bool {
+  summary.events == events.size
+    and summary.remaining == occupancy(events)
+    and peaks_at(events, summary.peak)
+}
+
+spec fn is_first_mismatch<T: Copy>(
+  mismatch: Mismatch<T>,
+  capacity: Int,
+  events: [Event<T>],
+) -> Bool {
+  at = mismatch.index
+  0 <= at < events.size
+    and mismatch.cycle == events[at].cycle
+    and is_correct(capacity, events[..at])
+    and not may_follow(capacity, events[..at], events[at])
+    and leaves(events[..at], mismatch.contents)
+}
+
+// Whether the scoreboard is as these events, all of them correct, should have left it.
+spec fn Scoreboard.is_after(self, events: [Event<T>]) -> Bool {
+  leaves(events, @queue.contents())
+    and summarizes(@summary, events)
+    and @last_cycle == events.last()?.cycle
 }

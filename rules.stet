@@ -1,0 +1,59 @@
+// What a correct queue's trace looks like. The claims are written in these terms, which are never
+// compiled. They speak only of the trace and not of the model, so that a slip in one can't hide in
+// the other.
+
+import ./trace { Event }
+
+// Every value that the queue accepted, in order.
+pub spec fn pushed<T: Copy>(events: [Event<T>]) -> [T] {
+  last = events.last() else return []
+  earlier = pushed(events[..events.size - 1])
+  if last.push is some(:accepted(value)) { earlier + [value] } else { earlier }
+}
+
+// How many pops returned a value as good.
+pub spec fn pop_count<T: Copy>(events: [Event<T>]) -> Int {
+  events.count(event => event.pop is some(:returned(_)))
+}
+
+pub spec fn occupancy<T: Copy>(events: [Event<T>]) -> Int {
+  pushed(events).size - pop_count(events)
+}
+
+// Whether these are the values that have been pushed and not yet popped, oldest first.
+pub spec fn leaves<T: Copy>(events: [Event<T>], contents: [T]) -> Bool {
+  occupancy(events) >= 0 and identical(contents, pushed(events)[pop_count(events)..])
+}
+
+// Whether a correct queue could produce this event after those.
+pub spec fn may_follow<T: Copy>(capacity: Int, before: [Event<T>], event: Event<T>) -> Bool {
+  held = occupancy(before)
+  is_in_order = if before.last() is some(last) { last.cycle <= event.cycle } else { true }
+  flags_match = (event.empty is none or event.empty == (held == 0))
+    and (event.full is none or event.full == (held == capacity))
+    and (event.count is none or (event.count is some(count) and count == held))
+
+  pop_is_right = match event.pop {
+    none => true
+    some(:returned(value)) => held > 0 and identical(value, pushed(before)[pop_count(before)])
+    some(:underflow(_)) => false
+  }
+
+  push_is_right = match event.push {
+    none => true
+    some(:accepted(_)) => held < capacity
+    some(:refused(_)) => held == capacity
+  }
+
+  is_in_order and flags_match and pop_is_right and push_is_right
+}
+
+pub spec fn is_correct<T: Copy>(capacity: Int, events: [Event<T>]) -> Bool {
+  every i, event in events { may_follow(capacity, events[..i], event) }
+}
+
+// Whether this is the highest that the occupancy has been.
+pub spec fn peaks_at<T: Copy>(events: [Event<T>], peak: Int) -> Bool {
+  (every n in 0..=events.size { occupancy(events[..n]) <= peak })
+    and any n in 0..=events.size { occupancy(events[..n]) == peak }
+}
