@@ -79,7 +79,7 @@ fn Scoreboard.fault_in(self, event: Event<T>) -> Fault<T>? {
 // Has the model do what a faultless event did.
 fn Scoreboard.advance(edit self, event: Event<T>) {
   push: T? = if event.push is some(:accepted(value)) { value } else { none }
-  _ = @queue.drive(event.cycle, push, pop: event.pop is not none)
+  _ = @queue.drive(push, pop: event.pop is not none)
   @last_cycle = event.cycle
 
   @summary.events += 1

@@ -3,11 +3,16 @@
 import ./trace { Event }
 
 // A queue that behaves. Drive it to get a trace that's known to be good.
-pub type Model<T: Key + Copy + Owned> { pub readonly capacity: Size, values: Deque<T> }
+pub type Model<T: Key + Copy + Owned> {
+  pub readonly capacity: Size,
+  // The number that the next event will have.
+  pub readonly cycle: Int = 0,
+  values: Deque<T>,
+}
   claim 0 <= @values.size <= @capacity
 
 pub fn Model.new(capacity: Size) -> Model<T> {
-  claim result.capacity == capacity and result.contents().size == 0
+  claim result.capacity == capacity and result.cycle == 0 and result.contents().size == 0
 
   Model { capacity, values: Deque() }
 }
@@ -29,11 +34,11 @@ pub fn Model.oldest(self) -> read T? { @values.first() }
 
 // Runs one clock edge, and returns what a monitor would have captured. A push on a full queue is
 // refused. A pop on an empty one is held back, so the event has no pop.
-pub fn Model.drive(edit self, cycle: Int, take push: T? = none, pop: Bool = false) -> Event<T> {
+pub fn Model.drive(edit self, take push: T? = none, pop: Bool = false) -> Event<T> {
   spec before = (old self).contents()
   spec has_room = before.size < old @capacity
 
-  claim @capacity == old @capacity and result.cycle == cycle
+  claim @capacity == old @capacity and result.cycle == old @cycle and @cycle == old @cycle + 1
   claim result.empty == (before.size == 0) and result.full == not has_room
   claim result.count == before.size
   claim if pop and before.size > 0 {
@@ -52,12 +57,13 @@ pub fn Model.drive(edit self, cycle: Int, take push: T? = none, pop: Bool = fals
   claim @contents() == if result.push is some(:accepted(value)) { kept + [value] } else { kept }
 
   was_full = @is_full()
-  var event = Event<T> { cycle, empty: @is_empty(), full: was_full, count: @occupancy() }
+  var event = Event<T> { cycle: @cycle, empty: @is_empty(), full: was_full, count: @occupancy() }
   if pop and @values.pop_front() is some(value) { event.pop = :returned(value) }
   if push is some(value) {
     event.push = if was_full { :refused(value) } else { :accepted(value) }
     if not was_full { @values.push_back(value) }
   }
 
+  @cycle += 1
   event
 }

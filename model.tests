@@ -1,37 +1,37 @@
 test "values leave in the order that they came" {
   var model = Model<Text>.new(2)
-  _ = model.drive(0, push: "a")
-  _ = model.drive(1, push: "b")
+  _ = model.drive(push: "a")
+  _ = model.drive(push: "b")
   expect model.contents() == ["a", "b"]
-  expect model.drive(2, pop: true).pop == :returned("a")
-  expect model.drive(3, push: "c", pop: true).pop == :returned("b")
+  expect model.drive(pop: true).pop == :returned("a")
+  expect model.drive(push: "c", pop: true).pop == :returned("b")
   expect model.contents() == ["c"]
 }
 
-test "the flags are those from before the edge" {
+test "an event has the next cycle number, and the flags from before the edge" {
   var model = Model<Int>.new(1)
-  expect model.drive(4, push: 7)
-    == Event { cycle: 4, push: :accepted(7), empty: true, full: false, count: 0 }
-  expect model.drive(5, pop: true)
-    == Event { cycle: 5, pop: :returned(7), empty: false, full: true, count: 1 }
+  expect model.drive(push: 7)
+    == Event { cycle: 0, push: :accepted(7), empty: true, full: false, count: 0 }
+  expect model.drive(pop: true)
+    == Event { cycle: 1, pop: :returned(7), empty: false, full: true, count: 1 }
 }
 
 test "a full queue refuses a push, even as it pops" {
   var model = Model<Int>.new(1)
-  _ = model.drive(0, push: 7)
-  expect model.drive(1, push: 8, pop: each(false, true)).push == :refused(8)
+  _ = model.drive(push: 7)
+  expect model.drive(push: 8, pop: each(false, true)).push == :refused(8)
   expect not model.contents().has(8)
 }
 
 test "an empty queue holds back a pop, even as it pushes" {
   var model = Model<Int>.new(1)
-  expect model.drive(0, pop: true).pop is none
-  expect model.drive(1, push: 7, pop: true).pop is none
+  expect model.drive(pop: true).pop is none
+  expect model.drive(push: 7, pop: true).pop is none
   expect model.contents() == [7]
 }
 
 test "a queue with no capacity is both empty and full" {
   var model = Model<Int>.new(0)
-  expect model.drive(0, push: 7, pop: true)
+  expect model.drive(push: 7, pop: true)
     == Event { cycle: 0, push: :refused(7), empty: true, full: true, count: 0 }
 }
