@@ -23,12 +23,12 @@ pub type Fault<T> = verdict.Fault<T>
 // Checks a whole trace of a queue that starts empty.
 pub fn replay<T: Key + Copy + Owned>(capacity: Size, events: [Event<T>]) -> Verdict<T> {
   claim (result is :passed(_)) == is_correct(capacity, events)
-  claim if result is :passed(summary) { summarizes(summary, events) }
+  claim if result is :passed(summary) { summarizes(summary, events) and summary.peak <= capacity }
   claim if result is :failed(mismatch) { is_first_mismatch(mismatch, capacity, events) }
 
   var board = Scoreboard<T>.new(capacity)
   for at, event in events {
-    invariant board.queue.capacity == capacity
+    invariant board.queue.capacity == capacity and board.summary.peak <= capacity
     invariant if board.mismatch is some(mismatch) {
       is_first_mismatch(mismatch, capacity, events)
     } else {

@@ -6,6 +6,8 @@ import ./trace { Event }
 
 // Every value that the queue accepted, in order.
 pub spec fn pushed<T: Copy>(events: [Event<T>]) -> [T] {
+  claim result.size == events.count(event => event.push is some(:accepted(_)))
+
   last = events.last() else return []
   earlier = pushed(events[..events.size - 1])
   if last.push is some(:accepted(value)) { earlier + [value] } else { earlier }
