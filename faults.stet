@@ -5,8 +5,14 @@ import ./trace { Event, Pop, Push }
 import ./verdict { Fault }
 
 // Returns what's wrong with an event, given the model as it was before it.
-pub fn find_fault<T: Key + Copy + Owned>(model: Model<T>, event: Event<T>) -> Fault<T>? {
-  flag_fault(model, event) else pop_fault(model, event.pop) else push_fault(model, event.push)
+pub fn find_fault<T: Key + Copy + Owned>(
+  model: Model<T>,
+  event: Event<T>,
+  may_underflow: Bool,
+) -> Fault<T>? {
+  flag_fault(model, event)
+    else pop_fault(model, event.pop, may_underflow)
+    else push_fault(model, event.push)
 }
 
 fn flag_fault<T: Key + Copy + Owned>(model: Model<T>, event: Event<T>) -> Fault<T>? {
@@ -16,13 +22,18 @@ fn flag_fault<T: Key + Copy + Owned>(model: Model<T>, event: Event<T>) -> Fault<
   none
 }
 
-fn pop_fault<T: Key + Copy + Owned>(model: Model<T>, pop: Pop<T>?) -> Fault<T>? {
+fn pop_fault<T: Key + Copy + Owned>(
+  model: Model<T>,
+  pop: Pop<T>?,
+  may_underflow: Bool,
+) -> Fault<T>? {
   match try pop {
     :returned(value) => {
       oldest = model.oldest() else return :unflagged_underflow(value)
       if value == oldest { none } else { :wrong_value(value) }
     }
-    :underflow(_) => if model.is_empty() { :underflow } else { :false_underflow }
+    :underflow(_) if not model.is_empty() => :false_underflow
+    :underflow(_) => if may_underflow { none } else { :underflow }
   }
 }
 

@@ -88,3 +88,28 @@ test "a scoreboard gives a verdict at any point, and never forgets a mismatch" {
   board.observe(Event { cycle: 3, pop: :returned("a") })
   expect board.verdict() is :failed(Mismatch { cycle: 2, .. })
 }
+
+test "a flagged pop on an empty queue is counted in the tolerant mode, and fails by default" {
+  events = [push(1, 7), pop(2, 7), Event<Int> { cycle: 3, pop: :underflow(each(7, 0)) }]
+  expect replay(2, events, tolerate_underflow())
+    == :passed(Summary { events: 3, peak: 1, peak_cycle: 1, underflows: 1 })
+  expect replay(2, events) is :failed(Mismatch { cycle: 3, fault: :underflow, .. })
+
+  var board = Scoreboard<Int>.new(2)
+  for event in events { board.observe(event) }
+  expect board.verdict() == replay(2, events, strict)
+}
+
+test "a tolerated underflow doesn't take the value that's pushed with it" {
+  both = Event<Int> { cycle: 1, push: :accepted(7), pop: :underflow(7) }
+  expect replay(2, [both, pop(2, 7)], tolerate_underflow()) is :passed(Summary { remaining: 0, .. })
+}
+
+test "the tolerant mode excuses nothing else" {
+  mode = tolerate_underflow()
+  stale = Event<Int> { cycle: 2, pop: :underflow(7) }
+  expect replay(2, [pop(1, 7)], mode) is :failed(Mismatch { fault: :unflagged_underflow(7), .. })
+  expect replay(2, [push(1, 7), stale], mode) is :failed(Mismatch { fault: :false_underflow, .. })
+  expect replay(2, [Event { ..stale, push: :refused(8) }], mode)
+    is :failed(Mismatch { fault: :false_refusal(8), .. })
+}

@@ -4,6 +4,9 @@
 
 import ./trace { Event }
 
+// The queue that a trace is judged against.
+pub spec data Design { capacity: Int, may_underflow: Bool }
+
 // Every value that the queue accepted, in order.
 pub spec fn pushed<T: Copy>(events: [Event<T>]) -> [T] {
   claim result.size == events.count(event => event.push is some(:accepted(_)))
@@ -28,30 +31,30 @@ pub spec fn leaves<T: Copy>(events: [Event<T>], contents: [T]) -> Bool {
 }
 
 // Whether a correct queue could produce this event after those.
-pub spec fn may_follow<T: Copy>(capacity: Int, before: [Event<T>], event: Event<T>) -> Bool {
+pub spec fn may_follow<T: Copy>(design: Design, before: [Event<T>], event: Event<T>) -> Bool {
   held = occupancy(before)
   is_in_order = if before.last() is some(last) { last.cycle <= event.cycle } else { true }
   flags_match = (event.empty is none or event.empty == (held == 0))
-    and (event.full is none or event.full == (held == capacity))
+    and (event.full is none or event.full == (held == design.capacity))
     and (event.count is none or (event.count is some(count) and count == held))
 
   pop_is_right = match event.pop {
     none => true
     some(:returned(value)) => held > 0 and identical(value, pushed(before)[pop_count(before)])
-    some(:underflow(_)) => false
+    some(:underflow(_)) => held == 0 and design.may_underflow
   }
 
   push_is_right = match event.push {
     none => true
-    some(:accepted(_)) => held < capacity
-    some(:refused(_)) => held == capacity
+    some(:accepted(_)) => held < design.capacity
+    some(:refused(_)) => held == design.capacity
   }
 
   is_in_order and flags_match and pop_is_right and push_is_right
 }
 
-pub spec fn is_correct<T: Copy>(capacity: Int, events: [Event<T>]) -> Bool {
-  every i, event in events { may_follow(capacity, events[..i], event) }
+pub spec fn is_correct<T: Copy>(design: Design, events: [Event<T>]) -> Bool {
+  every i, event in events { may_follow(design, events[..i], event) }
 }
 
 // Whether this is the highest that the occupancy has been.

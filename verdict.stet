@@ -10,6 +10,8 @@ pub data Summary {
   peak_cycle: Int? = none,
   // How many values were still in the queue when the trace ended.
   remaining: Size = 0,
+  // How many underflow pops were tolerated. It's always 0 in strict mode.
+  underflows: Int = 0,
 }
 
 // The first event that the model disagrees with.
@@ -31,7 +33,7 @@ pub type Fault<T> =
   | wrong_count(Int)
   // A pop returned this, and not the oldest value.
   | wrong_value(T)
-  // A pop on an empty queue was flagged as an underflow.
+  // A pop on an empty queue was flagged as an underflow, and the mode is strict.
   | underflow
   // A pop on an empty queue returned this as if it were good.
   | unflagged_underflow(T)
