@@ -1,0 +1,107 @@
+// Compares whole verdicts with a plain version. That covers what the claims leave out, which is
+// the kind of fault and the cycle of the peak.
+
+import fifoscore {
+  Event, Fault, Mismatch, Model, Summary, Verdict, replay, strict, tolerate_underflow,
+}
+
+// There are few values and little room, so that values repeat and the queue often fills.
+type Small = Int where 0 <= it <= 3
+
+data Stimulus { push: Small?, pop: Bool }
+
+fn driven(capacity: Size, stimuli: [Stimulus]) -> List<Event<Small>> {
+  var model = Model<Small>.new(capacity)
+  stimuli.map(stimulus => model.drive(stimulus.push, stimulus.pop))
+}
+
+fn plain_faults(
+  capacity: Size,
+  may_underflow: Bool,
+  held: [Small],
+  event: Event<Small>,
+) -> List<Fault<Small>> {
+  var faults = List<Fault<Small>>()
+  is_empty = held.size == 0
+  is_full = held.size == capacity
+  if event.empty == not is_empty { faults.push(:wrong_empty(not is_empty)) }
+  if event.full == not is_full { faults.push(:wrong_full(not is_full)) }
+  if event.count is some(count) and count != held.size { faults.push(:wrong_count(count)) }
+
+  match event.pop {
+    some(:returned(value)) if is_empty => faults.push(:unflagged_underflow(value))
+    some(:returned(value)) if value != held[0] => faults.push(:wrong_value(value))
+    some(:underflow(_)) if not is_empty => faults.push(:false_underflow)
+    some(:underflow(_)) if not may_underflow => faults.push(:underflow)
+    else => {}
+  }
+
+  match event.push {
+    some(:accepted(value)) if is_full => faults.push(:overflow(value))
+    some(:refused(value)) if not is_full => faults.push(:false_refusal(value))
+    else => {}
+  }
+
+  faults
+}
+
+fn plain_replay(capacity: Size, events: [Event<Small>], may_underflow: Bool) -> Verdict<Small> {
+  var held = List<Small>(), sizes = List<Size>()
+  for index, event in events {
+    var faults = plain_faults(capacity, may_underflow, held, event)
+    if index > 0 and event.cycle < events[index - 1].cycle {
+      faults.insert(0, :earlier_than(events[index - 1].cycle))
+    }
+
+    if faults.first() is some(fault) {
+      return :failed(Mismatch { index, cycle: event.cycle, fault, contents: held })
+    }
+
+    if event.pop is some(:returned(_)) { _ = held.remove(0) }
+    if event.push is some(:accepted(value)) { held.push(value) }
+    sizes.push(held.size)
+  }
+
+  peak = sizes.max() else 0
+  :passed(Summary {
+    events: events.size,
+    peak,
+    peak_cycle: if peak > 0 { sizes.find(peak).map(at => events[at].cycle) } else { none },
+    remaining: held.size,
+    underflows: events.count(event => event.pop is some(:underflow(_))),
+  })
+}
+
+fn expect_agreement(capacity: Size, events: [Event<Small>]) {
+  expect replay(capacity, events, strict) == plain_replay(capacity, events, false)
+  expect replay(capacity, events, tolerate_underflow()) == plain_replay(capacity, events, true)
+}
+
+test "a driven trace passes, with the plain version's summary" (
+  capacity: Small,
+  stimuli: List<Stimulus>,
+) {
+  events = driven(capacity, stimuli)
+  expect replay(capacity, events) is :passed(_)
+  expect_agreement(capacity, events)
+}
+
+// A wholly random trace nearly always fails at once, so this spoils one part of a good one.
+test "a spoiled trace gets the plain version's verdict" (
+  capacity: Small,
+  stimuli: List<Stimulus>,
+  noise: Event<Small>,
+) {
+  events = driven(capacity, stimuli)
+  for at, event in events {
+    for spoiled in [
+      Event { ..event, cycle: noise.cycle },
+      Event { ..event, push: noise.push },
+      Event { ..event, pop: noise.pop },
+      Event { ..event, empty: noise.empty, full: noise.full, count: noise.count },
+      noise,
+    ] {
+      expect_agreement(capacity, events[..at] + [spoiled] + events[at + 1..])
+    }
+  }
+}
