@@ -43,3 +43,48 @@ pub type Fault<T> =
   | overflow(T)
   // A queue with room refused this.
   | false_refusal(T)
+
+Verdict<T: Shown> is Shown {
+  fn text(self) -> Text {
+    match self {
+      :passed(summary) => "passed: {summary}"
+      :failed(mismatch) => "FAILED: {mismatch}"
+    }
+  }
+}
+
+Summary is Shown {
+  fn text(self) -> Text {
+    var line = "{@events.with_noun("event", "events")}, peak occupancy {@peak}"
+    if @peak_cycle is some(cycle) { line.add(" at cycle {cycle}") }
+    line.add(", {@remaining} left in the queue")
+    if @underflows > 0 {
+      line.add(", {@underflows.with_noun("underflow", "underflows")} tolerated")
+    }
+
+    line
+  }
+}
+
+Mismatch<T: Shown> is Shown {
+  fn text(self) -> Text {
+    "cycle {@cycle} (event {@index}): {@fault}; the model held {@contents}"
+  }
+}
+
+Fault<T: Shown> is Shown {
+  fn text(self) -> Text {
+    match self {
+      :earlier_than(cycle) => "the trace goes back from cycle {cycle}"
+      :wrong_empty(flag) => "the empty flag was {flag}"
+      :wrong_full(flag) => "the full flag was {flag}"
+      :wrong_count(count) => "the count was {count}"
+      :wrong_value(value) => "a pop returned {value}, which isn't the oldest value"
+      :underflow => "an empty queue was popped"
+      :unflagged_underflow(value) => "an empty queue returned {value} with no underflow flag"
+      :false_underflow => "a pop was flagged as an underflow, but the queue wasn't empty"
+      :overflow(value) => "a full queue accepted {value}"
+      :false_refusal(value) => "a queue with room refused {value}"
+    }
+  }
+}
