@@ -1,0 +1,69 @@
+#!/bin/sh
+# Builds programs that import the package, to check what only an importer can see: that the
+# tolerant mode can be forbidden, and that a long trace goes through.
+set -e
+
+package=$PWD
+suite=$(mktemp -d)
+trap 'rm -rf "$suite"' EXIT
+cd "$suite"
+mkdir src
+grep '^stet ' "$package/package.stet" > package.stet
+stet add "$package" hw/fifoscore
+
+# Writes a program that replays one underflow. It takes a mode, and an optional `uses` list.
+write_suite() {
+  cat > src/main.stet <<STET
+import hw/fifoscore { Event, Verdict, replay }
+
+fn sign_off(events: [Event<u8>]) -> Verdict<u8> $2 { replay(2, events, $1) }
+
+fn main() { Console.print("{sign_off([Event { cycle: 1, pop: :underflow(0) }])}") }
+STET
+}
+
+expect_output() {
+  stet build
+  output=$(tmp/main)
+  [ "$output" = "$1" ] || { echo "expected '$1', but got '$output'"; exit 1; }
+}
+
+expect_refusal() {
+  if stet build > refusal.txt 2>&1; then echo "this shouldn't build:"; cat src/main.stet; exit 1; fi
+  grep -q "error: $1:" refusal.txt || { cat refusal.txt; exit 1; }
+}
+
+write_suite 'fifoscore.tolerate_underflow()'
+expect_output 'passed: 1 event, peak occupancy 0, 0 left in the queue, 1 underflow tolerated'
+
+write_suite 'fifoscore.tolerate_underflow()' 'uses nothing'
+expect_refusal missing-uses
+
+printf 'limits\n  nobody may use hw/fifoscore.tolerate_underflow\n' >> package.stet
+write_suite 'fifoscore.tolerate_underflow()'
+expect_refusal over-limits
+
+write_suite 'fifoscore.Mode { tolerates_underflow: true }'
+expect_refusal private-field
+
+write_suite 'fifoscore.strict' 'uses nothing'
+expect_output 'FAILED: cycle 1 (event 0): an empty queue was popped; the model held []'
+
+# A deep queue stays nearly full for most of this trace, so a slow pop would show.
+cat > src/main.stet <<'STET'
+import hw/fifoscore { Event, Scoreboard }
+
+const depth = 1_000_000
+
+fn main() {
+  var board = Scoreboard<Int>.new(depth + 1)
+  for cycle in 0..100_000_000 {
+    var event = Event<Int> { cycle, push: :accepted(cycle), count: min(cycle, depth) }
+    if cycle >= depth { event.pop = :returned(cycle - depth) }
+    board.observe(event)
+  }
+
+  Console.print("{board.verdict()}")
+}
+STET
+expect_output 'passed: 100,000,000 events, peak occupancy 1000000 at cycle 999999, 1000000 left in the queue'
