@@ -16,3 +16,4 @@
 ## Other rules
 - A capacity may be 0. That queue is both empty and full.
 - If one event has several faults, the first of these is reported: its cycle number, `empty`, `full`, `count`, the pop, the push.
+- An empty trace passes, and so does one that ends with values still in the queue. The summary shows both.
