@@ -7,7 +7,7 @@ must only panic explicitly
 
 import ./faults { find_fault }
 import ./model
-import ./rules { Design, is_correct, leaves, may_follow, occupancy, peaks_at }
+import ./rules { Design, is_correct, is_first_mismatch, is_right_verdict, leaves, summarizes }
 import ./trace
 import ./verdict
 
@@ -30,6 +30,7 @@ pub const strict: Mode = Mode { tolerates_underflow: false }
 // is counted, and takes nothing from the model. Everything else is checked as in strict mode.
 pub restricted fn tolerate_underflow() -> Mode {
   weakens "A trace can pass although it pops an empty queue and gets a stale value."
+  claim result.tolerates_underflow
 
   Mode { tolerates_underflow: true }
 }
@@ -43,22 +44,10 @@ pub fn replay<T: Key + Copy + Owned>(
   spec design = Design { capacity, may_underflow: mode.tolerates_underflow }
 
   claim (result is :passed(_)) == is_correct(design, events)
-  claim if result is :passed(summary) { summarizes(summary, events) and summary.peak <= capacity }
-  claim if result is :failed(mismatch) { is_first_mismatch(mismatch, design, events) }
+  claim is_right_verdict(result, design, events)
 
   var board = Scoreboard<T>.new(capacity, mode)
-  for at, event in events {
-    invariant board.mode == mode and board.queue.capacity == capacity
-    invariant board.summary.peak <= capacity
-    invariant if board.mismatch is some(mismatch) {
-      is_first_mismatch(mismatch, design, events)
-    } else {
-      is_correct(design, events[..at]) and board.is_after(events[..at])
-    }
-
-    board.observe(event)
-  }
-
+  for event in events { board.observe(event) }
   board.verdict()
 }
 
@@ -69,26 +58,54 @@ pub type Scoreboard<T: Key + Copy + Owned> {
   last_cycle: Int? = none,
   summary: Summary = Summary {},
   mismatch: Mismatch<T>? = none,
+  // Every event that it has been given. Only proofs have this, so it takes no memory.
+  pub readonly observed: ProofOnly<List<Event<T>>> = proof_only([]),
 }
+  claim if @mismatch is some(mismatch) {
+    is_first_mismatch(mismatch, @design(), @observed)
+  } else {
+    is_correct(@design(), @observed)
+      and summarizes(@summary, @design(), @observed)
+      and leaves(@observed, @queue.contents())
+      and @last_cycle == @observed.last()?.cycle
+  }
+
+  // No call changes the capacity or the mode, or takes back a mismatch.
+  claim every pub method {
+    @design() == (old self).design()
+      and (old @mismatch is none or identical(@mismatch, old @mismatch))
+  }
 
 pub fn Scoreboard.new(capacity: Size, mode: Mode = strict) -> Scoreboard<T> {
+  claim result.design() == Design { capacity, may_underflow: mode.tolerates_underflow }
+  claim result.observed.size == 0
+
   Scoreboard { mode, queue: Model<T>.new(capacity) }
 }
 
 // Checks the next event. After a mismatch the model no longer says what the design holds, so later
 // events are ignored.
 pub fn Scoreboard.observe(edit self, event: Event<T>) {
-  if @mismatch is not none { return }
-  if @fault_in(event) is some(fault) {
-    index = @summary.events
-    @mismatch = Mismatch { index, cycle: event.cycle, fault, contents: @queue.contents() }
-  } else {
-    @advance(event)
+  claim identical(@observed, old @observed + [event])
+
+  if @mismatch is none {
+    if @fault_in(event) is some(fault) {
+      index = @summary.events
+      @mismatch = Mismatch { index, cycle: event.cycle, fault, contents: @queue.contents() }
+    } else {
+      advance(edit @queue, edit @summary, event)
+      @last_cycle = event.cycle
+    }
   }
+
+  @observed = proof_only(@observed + [event])
 }
 
 // Returns the verdict on the events so far. More can be observed afterward.
 pub fn Scoreboard.verdict(self) -> Verdict<T> {
+  claim (result is :passed(_)) == is_correct(@design(), @observed)
+  claim is_right_verdict(result, @design(), @observed)
+
   if @mismatch is some(mismatch) { :failed(mismatch) } else { :passed(@summary) }
 }
 
@@ -99,43 +116,20 @@ fn Scoreboard.fault_in(self, event: Event<T>) -> Fault<T>? {
 }
 
 // Has the model do what a faultless event did.
-fn Scoreboard.advance(edit self, event: Event<T>) {
+fn advance<T: Key + Copy + Owned>(edit queue: Model<T>, edit summary: Summary, event: Event<T>) {
   push: T? = if event.push is some(:accepted(value)) { value } else { none }
-  _ = @queue.drive(push, pop: event.pop is some(:returned(_)))
-  @last_cycle = event.cycle
+  _ = queue.drive(push, pop: event.pop is some(:returned(_)))
 
-  @summary.events += 1
-  if event.pop is some(:underflow(_)) { @summary.underflows += 1 }
-  @summary.remaining = @queue.occupancy()
-  if @summary.remaining > @summary.peak {
-    @summary.peak = @summary.remaining
-    @summary.peak_cycle = event.cycle
+  summary.events += 1
+  if event.pop is some(:underflow(_)) { summary.underflows += 1 }
+  summary.remaining = queue.occupancy()
+  if summary.remaining > summary.peak {
+    summary.peak = summary.remaining
+    summary.peak_cycle = event.cycle
   }
 }
 
-spec fn summarizes<T: Copy>(summary: Summary, events: [Event<T>]) -> Bool {
-  summary.events == events.size
-    and summary.remaining == occupancy(events)
-    and summary.underflows == events.count(event => event.pop is some(:underflow(_)))
-    and peaks_at(events, summary.peak)
-}
-
-spec fn is_first_mismatch<T: Copy>(
-  mismatch: Mismatch<T>,
-  design: Design,
-  events: [Event<T>],
-) -> Bool {
-  at = mismatch.index
-  0 <= at < events.size
-    and mismatch.cycle == events[at].cycle
-    and is_correct(design, events[..at])
-    and not may_follow(design, events[..at], events[at])
-    and leaves(events[..at], mismatch.contents)
-}
-
-// Whether the scoreboard is as these events, all of them correct, should have left it.
-spec fn Scoreboard.is_after(self, events: [Event<T>]) -> Bool {
-  leaves(events, @queue.contents())
-    and summarizes(@summary, events)
-    and @last_cycle == events.last()?.cycle
+// What the scoreboard judges its events against.
+spec fn Scoreboard.design(self) -> Design {
+  Design { capacity: @queue.capacity, may_underflow: @mode.tolerates_underflow }
 }

@@ -3,8 +3,8 @@
 
 must be proved
 
-import ./fifoscore { Event, Mode, Model, Verdict, replay }
-import ./rules { Design, is_correct, leaves, occupancy, pop_count, pushed }
+import ./fifoscore { Event, Mode, Model, Scoreboard, Verdict, replay }
+import ./rules { Design, is_correct, is_right_verdict, leaves, occupancy, pop_count, pushed }
 
 pub data Stimulus { push: Int?, pop: Bool }
 
@@ -48,6 +48,19 @@ pub proof fn empty_pop_fails_by_default(capacity: Size, events: [Event<Int>], at
   claim if replay(capacity, events) returns verdict {
     verdict is :failed(mismatch) and mismatch.index <= at
   }
+}
+
+// It's also what a scoreboard gets, so no pop that passed can have met an empty queue.
+pub fn observe_by_default(capacity: Size, events: [Event<Int>]) -> Verdict<Int> {
+  claim is_right_verdict(result, Design { capacity, may_underflow: false }, events)
+  claim if result is :passed(summary) {
+    summary.underflows == 0
+      and every at, event in events { event.pop is none or occupancy(events[..at]) > 0 }
+  }
+
+  var board = Scoreboard<Int>.new(capacity)
+  for event in events { board.observe(event) }
+  board.verdict()
 }
 
 // Tolerance can't hide a lost value, or stale data that was passed off as good.

@@ -1,8 +1,9 @@
-// What a correct queue's trace looks like. The claims are written in these terms, which are never
-// compiled. They speak only of the trace and not of the model, so that a slip in one can't hide in
-// the other.
+// What a correct queue's trace looks like, and what a verdict has to say about one. The claims are
+// written in these terms, which are never compiled. They speak only of the trace and not of the
+// model, so that a slip in one can't hide in the other.
 
 import ./trace { Event }
+import ./verdict { Mismatch, Summary, Verdict }
 
 // The queue that a trace is judged against.
 pub spec data Design { capacity: Int, may_underflow: Bool }
@@ -61,4 +62,36 @@ pub spec fn is_correct<T: Copy>(design: Design, events: [Event<T>]) -> Bool {
 pub spec fn peaks_at<T: Copy>(events: [Event<T>], peak: Int) -> Bool {
   (every n in 0..=events.size { occupancy(events[..n]) <= peak })
     and any n in 0..=events.size { occupancy(events[..n]) == peak }
+}
+
+pub spec fn summarizes<T: Copy>(summary: Summary, design: Design, events: [Event<T>]) -> Bool {
+  summary.events == events.size
+    and summary.remaining == occupancy(events)
+    and summary.underflows == events.count(event => event.pop is some(:underflow(_)))
+    and peaks_at(events, summary.peak)
+    and summary.peak <= design.capacity
+}
+
+pub spec fn is_first_mismatch<T: Copy>(
+  mismatch: Mismatch<T>,
+  design: Design,
+  events: [Event<T>],
+) -> Bool {
+  at = mismatch.index
+  0 <= at < events.size
+    and mismatch.cycle == events[at].cycle
+    and is_correct(design, events[..at])
+    and not may_follow(design, events[..at], events[at])
+    and leaves(events[..at], mismatch.contents)
+}
+
+pub spec fn is_right_verdict<T: Copy>(
+  verdict: Verdict<T>,
+  design: Design,
+  events: [Event<T>],
+) -> Bool {
+  match verdict {
+    :passed(summary) => is_correct(design, events) and summarizes(summary, design, events)
+    :failed(mismatch) => is_first_mismatch(mismatch, design, events)
+  }
 }
