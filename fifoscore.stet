@@ -7,7 +7,10 @@ must only panic explicitly
 
 import ./faults { find_fault }
 import ./model
-import ./rules { Design, is_correct, is_first_mismatch, is_right_verdict, leaves, summarizes }
+import ./rules {
+  Design, is_correct, is_first_fault, is_first_mismatch, is_right_verdict, leaves, may_follow,
+  summarizes,
+}
 import ./trace
 import ./verdict
 
@@ -110,6 +113,11 @@ pub fn Scoreboard.verdict(self) -> Verdict<T> {
 }
 
 fn Scoreboard.fault_in(self, event: Event<T>) -> Fault<T>? {
+  proved require @mismatch is none
+
+  claim (result is none) == may_follow(@design(), @observed, event)
+  claim if result is some(fault) { is_first_fault(fault, @design(), @observed, event) }
+
   // A trace that's out of order could hide a pop that really came before its push.
   if @last_cycle is some(last) and event.cycle < last { return :earlier_than(last) }
   find_fault(@queue, event, @mode.tolerates_underflow)

@@ -3,7 +3,7 @@
 // model, so that a slip in one can't hide in the other.
 
 import ./trace { Event }
-import ./verdict { Mismatch, Summary, Verdict }
+import ./verdict { Fault, Mismatch, Summary, Verdict }
 
 // The queue that a trace is judged against.
 pub spec data Design { capacity: Int, may_underflow: Bool }
@@ -72,6 +72,57 @@ pub spec fn summarizes<T: Copy>(summary: Summary, design: Design, events: [Event
     and summary.peak <= design.capacity
 }
 
+// Whether the event really has this fault, with the very value or flag that the fault holds.
+pub spec fn has_fault<T: Copy>(
+  fault: Fault<T>,
+  design: Design,
+  before: [Event<T>],
+  event: Event<T>,
+) -> Bool {
+  held = occupancy(before)
+  match fault {
+    :earlier_than(cycle) => before.last()?.cycle == cycle and event.cycle < cycle
+    :wrong_empty(flag) => event.empty == flag and flag != (held == 0)
+    :wrong_full(flag) => event.full == flag and flag != (held == design.capacity)
+    :wrong_count(count) => event.count == count and count != held
+    :wrong_value(value) => event.pop is some(:returned(got))
+      and identical(got, value)
+      and held > 0
+      and not identical(value, pushed(before)[pop_count(before)])
+    :underflow => event.pop is some(:underflow(_)) and held == 0 and not design.may_underflow
+    :unflagged_underflow(value) =>
+      event.pop is some(:returned(got)) and identical(got, value) and held == 0
+    :false_underflow => event.pop is some(:underflow(_)) and held > 0
+    :overflow(value) =>
+      event.push is some(:accepted(got)) and identical(got, value) and held == design.capacity
+    :false_refusal(value) =>
+      event.push is some(:refused(got)) and identical(got, value) and held < design.capacity
+  }
+}
+
+// Of several faults in one event, the one with the lowest rank is reported.
+spec fn rank<T: Copy>(fault: Fault<T>) -> Int {
+  match fault {
+    :earlier_than(_) => 0
+    :wrong_empty(_) => 1
+    :wrong_full(_) => 2
+    :wrong_count(_) => 3
+    :wrong_value(_) | :underflow | :unflagged_underflow(_) | :false_underflow => 4
+    :overflow(_) | :false_refusal(_) => 5
+  }
+}
+
+pub spec fn is_first_fault<T: Copy>(
+  fault: Fault<T>,
+  design: Design,
+  before: [Event<T>],
+  event: Event<T>,
+) -> Bool {
+  has_fault(fault, design, before, event) and every other: Fault<T> {
+    if has_fault(other, design, before, event) { rank(fault) <= rank(other) }
+  }
+}
+
 pub spec fn is_first_mismatch<T: Copy>(
   mismatch: Mismatch<T>,
   design: Design,
@@ -82,6 +133,7 @@ pub spec fn is_first_mismatch<T: Copy>(
     and mismatch.cycle == events[at].cycle
     and is_correct(design, events[..at])
     and not may_follow(design, events[..at], events[at])
+    and is_first_fault(mismatch.fault, design, events[..at], events[at])
     and leaves(events[..at], mismatch.contents)
 }
 
