@@ -64,11 +64,23 @@ pub spec fn peaks_at<T: Copy>(events: [Event<T>], peak: Int) -> Bool {
     and any n in 0..=events.size { occupancy(events[..n]) == peak }
 }
 
+// Whether this is the cycle of the first event to take the occupancy up to its peak. A queue that
+// never held anything has no such cycle.
+pub spec fn is_peak_cycle<T: Copy>(events: [Event<T>], peak: Int, peak_cycle: Int?) -> Bool {
+  cycle = peak_cycle else return peak == 0
+  any at, event in events {
+    event.cycle == cycle
+      and occupancy(events[..at + 1]) == peak
+      and every n in 0..=at { occupancy(events[..n]) < peak }
+  }
+}
+
 pub spec fn summarizes<T: Copy>(summary: Summary, design: Design, events: [Event<T>]) -> Bool {
   summary.events == events.size
     and summary.remaining == occupancy(events)
     and summary.underflows == events.count(event => event.pop is some(:underflow(_)))
     and peaks_at(events, summary.peak)
+    and is_peak_cycle(events, summary.peak, summary.peak_cycle)
     and summary.peak <= design.capacity
 }
 

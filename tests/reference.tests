@@ -1,5 +1,5 @@
-// Compares whole verdicts with a plain version. That covers what the claims leave out, which is
-// the kind of fault and the cycle of the peak.
+// Compares whole verdicts with a plain version. It's written apart from rules.stet, so it can catch
+// a slip that the code and its claims share.
 
 import fifoscore {
   Event, Fault, Mismatch, Model, Summary, Verdict, replay, strict, tolerate_underflow,
