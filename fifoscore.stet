@@ -6,6 +6,7 @@ must be proved
 must only panic explicitly
 
 import ./faults { find_fault }
+import ./lemmas
 import ./model
 import ./rules {
   Design, is_correct, is_first_fault, is_first_mismatch, is_right_verdict, leaves, may_follow,
@@ -48,6 +49,7 @@ pub fn replay<T: Key + Copy + Owned>(
 
   claim (result is :passed(_)) == is_correct(design, events)
   claim is_right_verdict(result, design, events)
+  claim never panics except [model.out_of_cycles]
 
   var board = Scoreboard<T>.new(capacity, mode)
   for event in events { board.observe(event) }
@@ -64,12 +66,15 @@ pub type Scoreboard<T: Key + Copy + Owned> {
   // Every event that it has been given. Only proofs have this, so it takes no memory.
   pub readonly observed: ProofOnly<List<Event<T>>> = proof_only([]),
 }
+  // The model counts the events, so if that count can't overflow then nor can this one.
+  where summary.underflows <= queue.cycle
   claim if @mismatch is some(mismatch) {
     is_first_mismatch(mismatch, @design(), @observed)
   } else {
     is_correct(@design(), @observed)
       and summarizes(@summary, @design(), @observed)
       and leaves(@observed, @queue.contents())
+      and @queue.cycle == @observed.size
       and @last_cycle == @observed.last()?.cycle
   }
 
@@ -89,6 +94,7 @@ pub fn Scoreboard.new(capacity: Size, mode: Mode = strict) -> Scoreboard<T> {
 // Checks the next event. After a mismatch the model no longer says what the design holds, so later
 // events are ignored.
 pub fn Scoreboard.observe(edit self, event: Event<T>) {
+  claim never panics except [model.out_of_cycles]
   claim identical(@observed, old @observed + [event])
 
   if @mismatch is none {
@@ -96,8 +102,17 @@ pub fn Scoreboard.observe(edit self, event: Event<T>) {
       index = @summary.events
       @mismatch = Mismatch { index, cycle: event.cycle, fault, contents: @queue.contents() }
     } else {
+      spec held = @queue.contents()
+      spec so_far = @summary
       advance(edit @queue, edit @summary, event)
       @last_cycle = event.cycle
+
+      // The type's claim can be proved without these, but only by a long search.
+      proof {
+        lemmas.stays_correct(@design(), @observed, event)
+        lemmas.contents_follow(@design(), @observed, event, held, @queue.contents())
+        lemmas.peak_follows(@observed, event, so_far, @summary)
+      }
     }
   }
 
@@ -125,10 +140,14 @@ fn Scoreboard.fault_in(self, event: Event<T>) -> Fault<T>? {
 
 // Has the model do what a faultless event did.
 fn advance<T: Key + Copy + Owned>(edit queue: Model<T>, edit summary: Summary, event: Event<T>) {
+  require summary.underflows <= queue.cycle
+  claim summary.underflows <= queue.cycle
+
   push: T? = if event.push is some(:accepted(value)) { value } else { none }
   _ = queue.drive(push, pop: event.pop is some(:returned(_)))
 
-  summary.events += 1
+  // The model has run one cycle for each event.
+  summary.events = queue.cycle
   if event.pop is some(:underflow(_)) { summary.underflows += 1 }
   summary.remaining = queue.occupancy()
   if summary.remaining > summary.peak {

@@ -38,6 +38,7 @@ pub fn Model.drive(edit self, take push: T? = none, pop: Bool = false) -> Event<
   spec before = (old self).contents()
   spec has_room = before.size < old @capacity
 
+  claim never panics except [out_of_cycles]
   claim @capacity == old @capacity and result.cycle == old @cycle and @cycle == old @cycle + 1
   claim result.empty == (before.size == 0) and result.full == not has_room
   claim result.count == before.size
@@ -64,6 +65,9 @@ pub fn Model.drive(edit self, take push: T? = none, pop: Bool = false) -> Event<
     if not was_full { @values.push_back(value) }
   }
 
-  @cycle += 1
+  @cycle = @cycle.checked_add(1) else out_of_cycles()
   event
 }
+
+// At a billion events a second, it would take 292 years to get here.
+pub fn out_of_cycles() -> never { panic("a trace can't have more than 2^63 - 1 events") }

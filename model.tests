@@ -1,3 +1,6 @@
+import sim
+import tasks
+
 test "values leave in the order that they came" {
   var model = Model<Text>.new(2)
   _ = model.drive(push: "a")
@@ -34,4 +37,16 @@ test "a queue with no capacity is both empty and full" {
   var model = Model<Int>.new(0)
   expect model.drive(push: 7, pop: true)
     == Event { cycle: 0, push: :refused(7), empty: true, full: true, count: 0 }
+}
+
+fn drive_from(cycle: Int) -> Event<Int> {
+  var model = Model<Int> { capacity: 1, cycle, values: Deque() }
+  model.drive()
+}
+
+// No trace could get this far, so the model starts at the limit.
+test "the count of events panics at its limit, and not before" {
+  sim.allow_panics(1)
+  expect drive_from(Int.max_value() - 1).cycle == Int.max_value() - 1
+  expect tasks.isolated(() => drive_from(Int.max_value())) fails tasks.StopReport { .. }
 }

@@ -1,6 +1,6 @@
 #!/bin/sh
-# Builds programs that import the package, to check what only an importer can see: that the
-# tolerant mode can be forbidden, and that a long trace goes through.
+# Builds programs that import the package, to check what only an importer can see: that it isn't
+# warned of guards, that the tolerant mode can be forbidden, and that a long trace goes through.
 set -e
 
 package=$PWD
@@ -9,7 +9,8 @@ trap 'rm -rf "$suite"' EXIT
 cd "$suite"
 mkdir src
 grep '^stet ' "$package/package.stet" > package.stet
-stet add "$package" hw/fifoscore
+stet add "$package" hw/fifoscore > added.txt 2>&1 || { cat added.txt; exit 1; }
+if grep 'unproved guard' added.txt; then exit 1; fi
 
 # Writes a program that replays one underflow. It takes a mode, and an optional `uses` list.
 write_suite() {
