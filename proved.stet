@@ -6,14 +6,18 @@ must be proved
 import ./fifoscore { Event, Mode, Model, Scoreboard, Verdict, replay }
 import ./rules { Design, is_correct, is_right_verdict, leaves, occupancy, pop_count, pushed }
 
-pub data Stimulus { push: Int?, pop: Bool }
+pub data Stimulus<T> { push: T?, pop: Bool }
 
 // Any trace produced by driving the model passes.
-pub fn replay_driven(capacity: Size, mode: Mode, stimuli: [Stimulus]) -> Verdict<Int> {
+pub fn replay_driven<T: Key + Copy + Owned>(
+  capacity: Size,
+  mode: Mode,
+  stimuli: [Stimulus<T>],
+) -> Verdict<T> {
   claim result is :passed(summary) and summary.events == stimuli.size
 
   spec design = Design { capacity, may_underflow: mode.tolerates_underflow }
-  var model = Model<Int>.new(capacity), events = List<Event<Int>>()
+  var model = Model<T>.new(capacity), events = List<Event<T>>()
   for at, stimulus in stimuli {
     invariant model.capacity == capacity and model.cycle == at and events.size == at
     invariant if events.last() is some(last) { last.cycle < at }
@@ -26,12 +30,12 @@ pub fn replay_driven(capacity: Size, mode: Mode, stimuli: [Stimulus]) -> Verdict
 }
 
 // The nth pop has to return the nth value that was accepted, whatever else is in the trace.
-pub proof fn wrong_value_fails(
+pub proof fn wrong_value_fails<T: Key + Copy + Owned>(
   capacity: Size,
   mode: Mode,
-  events: [Event<Int>],
+  events: [Event<T>],
   at: Size,
-  value: Int,
+  value: T,
 ) {
   require at < events.size, events[at].pop == :returned(value)
   require pushed(events[..at]).get(pop_count(events[..at])) != value
@@ -42,7 +46,11 @@ pub proof fn wrong_value_fails(
 }
 
 // Strict mode is what a caller gets by naming no mode.
-pub proof fn empty_pop_fails_by_default(capacity: Size, events: [Event<Int>], at: Size) {
+pub proof fn empty_pop_fails_by_default<T: Key + Copy + Owned>(
+  capacity: Size,
+  events: [Event<T>],
+  at: Size,
+) {
   require at < events.size, events[at].pop is not none, occupancy(events[..at]) == 0
 
   claim if replay(capacity, events) returns verdict {
@@ -51,23 +59,23 @@ pub proof fn empty_pop_fails_by_default(capacity: Size, events: [Event<Int>], at
 }
 
 // It's also what a scoreboard gets, so no pop that passed can have met an empty queue.
-pub fn observe_by_default(capacity: Size, events: [Event<Int>]) -> Verdict<Int> {
+pub fn observe_by_default<T: Key + Copy + Owned>(capacity: Size, events: [Event<T>]) -> Verdict<T> {
   claim is_right_verdict(result, Design { capacity, may_underflow: false }, events)
   claim if result is :passed(summary) {
     summary.underflows == 0
       and every at, event in events { event.pop is none or occupancy(events[..at]) > 0 }
   }
 
-  var board = Scoreboard<Int>.new(capacity)
+  var board = Scoreboard<T>.new(capacity)
   for event in events { board.observe(event) }
   board.verdict()
 }
 
 // Tolerance can't hide a lost value, or stale data that was passed off as good.
-pub proof fn only_flagged_empty_pops_are_excused(
+pub proof fn only_flagged_empty_pops_are_excused<T: Key + Copy + Owned>(
   capacity: Size,
   mode: Mode,
-  events: [Event<Int>],
+  events: [Event<T>],
   at: Size,
 ) {
   require at < events.size, events[at].pop is not none
@@ -78,7 +86,12 @@ pub proof fn only_flagged_empty_pops_are_excused(
 }
 
 // No trace passes if at any point it has overfilled the queue, or taken out more than it put in.
-pub proof fn pass_stays_in_bounds(capacity: Size, mode: Mode, events: [Event<Int>], n: Size) {
+pub proof fn pass_stays_in_bounds<T: Key + Copy + Owned>(
+  capacity: Size,
+  mode: Mode,
+  events: [Event<T>],
+  n: Size,
+) {
   require n <= events.size
 
   spec accepted = events[..n].count(event => event.push is some(:accepted(_)))
@@ -93,11 +106,43 @@ pub proof fn pass_stays_in_bounds(capacity: Size, mode: Mode, events: [Event<Int
   prove if n > 0 and is_correct(design, events) { occupancy(events[..n]) >= 0 }
 }
 
-// The claims of generic code are proved for each type that it's called with.
-pub fn replay_u64(capacity: Size, mode: Mode, events: [Event<u64>]) -> Verdict<u64> {
-  replay(capacity, events, mode)
+// Generic code is proved for each type that it's called with. So this calls every promise above,
+// and through them the whole package, and the functions below call it with each kind of value.
+fn keep_promises<T: Key + Copy + Owned>(run: Run<T>) {
+  Run { capacity, mode, stimuli, events, at } = run
+  _ = replay_driven(capacity, mode, stimuli)
+  _ = observe_by_default(capacity, events)
+  proof if at < events.size {
+    pass_stays_in_bounds(capacity, mode, events, at)
+    if events[at].pop is not none {
+      only_flagged_empty_pops_are_excused(capacity, mode, events, at)
+      if occupancy(events[..at]) == 0 { empty_pop_fails_by_default(capacity, events, at) }
+    }
+
+    if events[at].pop is some(:returned(value))
+        and pushed(events[..at]).get(pop_count(events[..at])) != value {
+      wrong_value_fails(capacity, mode, events, at, value)
+    }
+  }
 }
 
-pub fn replay_text(capacity: Size, mode: Mode, events: [Event<Text>]) -> Verdict<Text> {
-  replay(capacity, events, mode)
+// Any inputs for those promises.
+pub data Run<T> {
+  capacity: Size,
+  mode: Mode,
+  stimuli: List<Stimulus<T>>,
+  events: List<Event<T>>,
+  at: Size,
 }
+
+// A record such as a wide bus carries.
+pub data Beat { address: u32, payload: [u64; 8], is_last: Bool }
+
+pub fn for_int(run: Run<Int>) { keep_promises(run) }
+pub fn for_u8(run: Run<u8>) { keep_promises(run) }
+pub fn for_u64(run: Run<u64>) { keep_promises(run) }
+pub fn for_text(run: Run<Text>) { keep_promises(run) }
+pub fn for_words(run: Run<[u64; 8]>) { keep_promises(run) }
+pub fn for_record(run: Run<Beat>) { keep_promises(run) }
+pub fn for_byte_array(run: Run<[u8; 16]>) { keep_promises(run) }
+pub fn for_byte_list(run: Run<List<u8>>) { keep_promises(run) }
