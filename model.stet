@@ -23,14 +23,30 @@ pub fn Model.occupancy(self) -> Size {
   @values.size
 }
 
-pub fn Model.is_empty(self) -> Bool { @values.is_empty() }
+pub fn Model.is_empty(self) -> Bool {
+  claim result == (@contents().size == 0)
 
-pub fn Model.is_full(self) -> Bool { @values.size == @capacity }
+  @values.is_empty()
+}
+
+pub fn Model.is_full(self) -> Bool {
+  claim result == (@contents().size == @capacity)
+
+  @values.size == @capacity
+}
 
 // Returns a copy of the values in the queue, oldest first.
-pub fn Model.contents(self) -> List<T> { @values.into_list() }
+pub fn Model.contents(self) -> List<T> {
+  claim result.size == @values.size and every at, value in result { value == @values[at] }
 
-pub fn Model.oldest(self) -> read T? { @values.first() }
+  @values.into_list()
+}
+
+pub fn Model.oldest(self) -> read T? {
+  claim result == @contents().first()
+
+  @values.first()
+}
 
 // Runs one clock edge, and returns what a monitor would have captured. A push on a full queue is
 // refused. A pop on an empty one is held back, so the event has no pop.

@@ -106,12 +106,52 @@ pub proof fn pass_stays_in_bounds<T: Key + Copy + Owned>(
   prove if n > 0 and is_correct(design, events) { occupancy(events[..n]) >= 0 }
 }
 
+// No trace passes that loses, repeats, invents or reorders a value. This uses nothing from
+// rules.stet, so it would catch a slip there.
+pub proof fn pass_delivers_in_order<T: Key + Copy + Owned>(
+  capacity: Size,
+  mode: Mode,
+  events: [Event<T>],
+) {
+  spec sent = events.filter_map(event => accepted_value(event))
+  spec received = events.filter_map(event => returned_value(event))
+
+  claim if replay(capacity, events, mode) returns :passed(summary) {
+    received.size + summary.remaining == sent.size and received == sent[..received.size]
+  }
+
+  spec design = Design { capacity, may_underflow: mode.tolerates_underflow }
+  if is_correct(design, events) { correct_delivers_in_order(design, events) }
+}
+
+spec fn accepted_value<T: Copy>(event: Event<T>) -> T? {
+  if event.push is some(:accepted(value)) { value } else { none }
+}
+
+spec fn returned_value<T: Copy>(event: Event<T>) -> T? {
+  if event.pop is some(:returned(value)) { value } else { none }
+}
+
+proof fn correct_delivers_in_order<T: Copy>(design: Design, events: [Event<T>]) {
+  require is_correct(design, events)
+
+  claim identical(events.filter_map(event => accepted_value(event)), pushed(events))
+  claim occupancy(events) >= 0
+  claim identical(
+    events.filter_map(event => returned_value(event)),
+    pushed(events)[..pop_count(events)],
+  )
+
+  if events.size > 0 { correct_delivers_in_order(design, events[..events.size - 1]) }
+}
+
 // Generic code is proved for each type that it's called with. So this calls every promise above,
 // and through them the whole package, and the functions below call it with each kind of value.
 fn keep_promises<T: Key + Copy + Owned>(run: Run<T>) {
   Run { capacity, mode, stimuli, events, at } = run
   _ = replay_driven(capacity, mode, stimuli)
   _ = observe_by_default(capacity, events)
+  proof pass_delivers_in_order(capacity, mode, events)
   proof if at < events.size {
     pass_stays_in_bounds(capacity, mode, events, at)
     if events[at].pop is not none {
