@@ -1,6 +1,7 @@
 #!/bin/sh
 # Builds programs that import the package, to check what only an importer can see: that it isn't
-# warned of guards, that the tolerant mode can be forbidden, and that a long trace goes through.
+# warned of guards, that the tolerant mode can be forbidden, that the claims can be proved for a
+# type of its own, and that a long trace goes through.
 set -e
 
 package=$PWD
@@ -49,6 +50,24 @@ expect_refusal private-field
 
 write_suite 'fifoscore.strict' 'uses nothing'
 expect_output 'FAILED: cycle 1 (event 0): an empty queue was popped; the model held []'
+
+# The package's proofs have never seen this type, so this claim has them made again for it.
+cat > src/main.stet <<'STET'
+import hw/fifoscore { Event, Scoreboard, Verdict }
+
+data Flit { lane: u8, words: [u32; 3] }
+
+fn sign_off(events: [Event<Flit>]) -> Verdict<Flit> {
+  claim if result is :passed(summary) { summary.events == events.size and summary.underflows == 0 }
+
+  var board = Scoreboard<Flit>.new(2)
+  for event in events { board.observe(event) }
+  board.verdict()
+}
+
+fn main() { Console.print("{sign_off([])}") }
+STET
+stet prove
 
 # A deep queue stays nearly full for most of this trace, so a slow pop would show.
 cat > src/main.stet <<'STET'

@@ -2,7 +2,7 @@
 // a slip that the code and its claims share.
 
 import fifoscore {
-  Event, Fault, Mismatch, Model, Summary, Verdict, replay, strict, tolerate_underflow,
+  Event, Fault, Mismatch, Model, Scoreboard, Summary, Verdict, replay, strict, tolerate_underflow,
 }
 
 // There are few values and little room, so that values repeat and the queue often fills.
@@ -103,5 +103,30 @@ test "a spoiled trace gets the plain version's verdict" (
     ] {
       expect_agreement(capacity, events[..at] + [spoiled] + events[at + 1..])
     }
+  }
+}
+
+// An event from the model, or one of any kind that the model takes no part in.
+type Step = drive(Stimulus) | underflow(Small) | noise(Event<Small>)
+
+test "a scoreboard gives the plain version's verdict after every event" (
+  capacity: Small,
+  steps: List<Step>,
+) {
+  var model = Model<Small>.new(capacity), events = List<Event<Small>>()
+  var by_default = Scoreboard<Small>.new(capacity)
+  var tolerant = Scoreboard<Small>.new(capacity, tolerate_underflow())
+  for step in steps {
+    event: Event<Small> = match step {
+      :drive(stimulus) => model.drive(stimulus.push, stimulus.pop)
+      :underflow(stale) => Event { cycle: model.cycle, pop: :underflow(stale) }
+      :noise(noise) => noise
+    }
+
+    events.push(event)
+    by_default.observe(event)
+    tolerant.observe(event)
+    expect by_default.verdict() == plain_replay(capacity, events, false)
+    expect tolerant.verdict() == plain_replay(capacity, events, true)
   }
 }
