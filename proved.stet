@@ -151,17 +151,21 @@ fn keep_promises<T: Key + Copy + Owned>(run: Run<T>) {
   Run { capacity, mode, stimuli, events, at } = run
   _ = replay_driven(capacity, mode, stimuli)
   _ = observe_by_default(capacity, events)
-  proof pass_delivers_in_order(capacity, mode, events)
-  proof if at < events.size {
-    pass_stays_in_bounds(capacity, mode, events, at)
-    if events[at].pop is not none {
-      only_flagged_empty_pops_are_excused(capacity, mode, events, at)
-      if occupancy(events[..at]) == 0 { empty_pop_fails_by_default(capacity, events, at) }
-    }
 
-    if events[at].pop is some(:returned(value))
-        and pushed(events[..at]).get(pop_count(events[..at])) != value {
-      wrong_value_fails(capacity, mode, events, at, value)
+  // No proof needs these steps, but without them their lemmas would be proved for Int alone.
+  proof {
+    pass_delivers_in_order(capacity, mode, events)
+    if at < events.size {
+      pass_stays_in_bounds(capacity, mode, events, at)
+      if events[at].pop is not none {
+        only_flagged_empty_pops_are_excused(capacity, mode, events, at)
+        if occupancy(events[..at]) == 0 { empty_pop_fails_by_default(capacity, events, at) }
+      }
+
+      if events[at].pop is some(:returned(value))
+          and pushed(events[..at]).get(pop_count(events[..at])) != value {
+        wrong_value_fails(capacity, mode, events, at, value)
+      }
     }
   }
 }
