@@ -11,7 +11,8 @@
 3. The model never holds more than its capacity, or less than nothing.
 4. In strict mode, a pop on an empty queue fails. Tolerance comes only from a marked function, which an importer can forbid.
 5. A push that a full queue accepts fails the replay, and so does an occupancy flag that's wrong.
-6. A failure names the first mismatch, with its cycle and what the model held. A pass gives the true peak occupancy.
+6. A failure names the first mismatch, with its cycle, a fault that it really has and what the model held. A pass gives the true peak occupancy, and the cycle that first reached it.
+7. A `Scoreboard` gives the verdict that `replay` would give on the events so far.
 
 ## Other rules
 - A capacity may be 0. That queue is both empty and full.

@@ -53,14 +53,19 @@ That function is the only way to get the mode, and it's marked as an opt-out. A 
 **Limits don't cover `test` blocks or .tests files.** If your suite is written as Stet tests, replay inside a function that says `uses nothing` and takes no `Mode`, which can't call it either.
 
 ## What's proved
-These are proved for every capacity and trace of Int values, and in both modes unless one is named. The code is the same for other types of value.
-- Any trace produced by driving the model passes.
-- A pop that returns, as good, anything other than the oldest remaining value fails the replay.
+These are proved for every capacity and trace, and in both modes unless one is named.
+- Any trace produced by driving a new model passes.
+- A pop that returns, as good, anything other than the oldest remaining value fails the replay. So no trace passes that loses, repeats, invents or reorders a value.
 - The model's occupancy never exceeds its capacity or goes below zero, and nor does that of a trace that passes.
-- In strict mode, a pop on an empty queue fails. In the tolerant mode, it still fails if it isn't flagged, and so does a flagged pop on a queue that isn't empty.
+- In strict mode, a pop on an empty queue fails. In the tolerant mode, it still fails if it isn't flagged, and so does a flagged pop on a queue that isn't empty. `replay` and `Scoreboard.new` are both strict if they're given no mode.
 - A replay passes exactly when every event's cycle, flags, pop and push are right, as rules.stet defines that without the model.
-- A mismatch is the first wrong event, with its cycle and the values that were then waiting. A summary's peak, and its counts of events, remaining values and underflows, are exact.
+- A mismatch is the first wrong event, with its cycle and the values that were then waiting. It names a fault that the event really has, with the value that the trace showed. If there are several, it's the first in the order that NOTES.md gives.
+- A summary's peak, the cycle that first reached it, and its counts of events, remaining values and underflows are exact.
+- Whenever a `Scoreboard` is asked, its verdict on the events so far meets the last three rules too. No call changes its capacity or its mode, or takes back a mismatch.
+- `replay`, `observe` and `drive` don't panic, apart from the limit on events below.
 
-The last two are also proved for u64 and Text values. The proofs reach `Scoreboard` through `replay`, which just feeds one.
+**Where the proofs stop.** They're made for each type of value, and this package makes them for Int, u8, u64, Text, `[u64; 8]`, `[u8; 16]`, `List<u8>` and one `data` record that holds an array. The code is the same for other types. To prove it for yours, put a claim on a function of your own that calls the package, as test/importer.sh does, and `stet prove` then proves the package's claims that yours relies on. The proofs assume std's claims and that memory doesn't run out, and can't tell whether a trace was captured faithfully.
 
-Only tested: which kind of fault a mismatch names, the cycle of the peak, the printed text, that a `Scoreboard` is strict by default, and that an importer can forbid the tolerant mode. Checked at run time: that a capacity isn't negative, and that the counts of events fit in 63 bits.
+**Only tested:** the printed text, that an importer can forbid the tolerant mode, and that a trace of 100 million events goes through.
+
+**Checked at run time:** that a capacity isn't negative, where your code passes it, and that a model or a scoreboard counts at most 2^63 - 1 events. That limit is the one call of `panic` that `stet add` reports, and is 292 years away at a billion events a second. The package has no unproved guards.
