@@ -113,3 +113,14 @@ test "the tolerant mode excuses nothing else" {
   expect replay(2, [Event { ..stale, push: :refused(8) }], mode)
     is :failed(Mismatch { fault: :false_refusal(8), .. })
 }
+
+// A capture with CR LF line endings leaves a CR on whichever value is last on its line.
+test "a wrong text is printed so that it can be told from the oldest value" {
+  events: List<Event<Text>> = [
+    Event { cycle: 1, push: :accepted("beef") },
+    Event { cycle: 2, pop: :returned("beef\r") },
+  ]
+
+  expect "{replay(2, events)}"
+    == `FAILED: cycle 2 (event 1): a pop returned "beef\x0d", which isn't the oldest value; the model held ["beef"]`
+}
