@@ -26,3 +26,17 @@ test "each fault says what the trace showed" {
     == "a pop was flagged as an underflow, but the queue wasn't empty"
   expect described(:false_refusal(9)) == "a queue with room refused 9"
 }
+
+test "no value can break or overwrite a verdict's line" (verdict: Verdict<Text>) {
+  expect "{verdict}".bytes.all(byte => byte >= ' ')
+}
+
+test "a fault writes its value just as a list of contents would" (fault: Fault<Text>) {
+  match fault {
+    :wrong_value(value) | :unflagged_underflow(value) | :overflow(value) | :false_refusal(value) =>
+      expect "{fault}".contains("{[value]}".trim_prefix("[").trim_suffix("]"))
+    // These hold no value. There's no `else`, so that a new fault has to be given an arm.
+    :earlier_than(_) | :wrong_empty(_) | :wrong_full(_) | :wrong_count(_) => {}
+    :underflow | :false_underflow => {}
+  }
+}
