@@ -18,3 +18,4 @@
 - A capacity may be 0. That queue is both empty and full.
 - If one event has several faults, the first of these is reported: its cycle number, `empty`, `full`, `count`, the pop, the push.
 - An empty trace passes, and so does one that ends with values still in the queue. The summary shows both.
+- A printed verdict is one line. A fault's value is written as it would be among the model's contents, so a Text has quotes and escapes.

@@ -79,12 +79,21 @@ Fault<T: Shown> is Shown {
       :wrong_empty(flag) => "the empty flag was {flag}"
       :wrong_full(flag) => "the full flag was {flag}"
       :wrong_count(count) => "the count was {count}"
-      :wrong_value(value) => "a pop returned {value}, which isn't the oldest value"
+      :wrong_value(value) => "a pop returned {as_item(value)}, which isn't the oldest value"
       :underflow => "an empty queue was popped"
-      :unflagged_underflow(value) => "an empty queue returned {value} with no underflow flag"
+      :unflagged_underflow(value) =>
+        "an empty queue returned {as_item(value)} with no underflow flag"
       :false_underflow => "a pop was flagged as an underflow, but the queue wasn't empty"
-      :overflow(value) => "a full queue accepted {value}"
-      :false_refusal(value) => "a queue with room refused {value}"
+      :overflow(value) => "a full queue accepted {as_item(value)}"
+      :false_refusal(value) => "a queue with room refused {as_item(value)}"
     }
   }
+}
+
+// Writes a value as a list writes its items, so that it can be compared with the model's contents.
+// A Text gets quotes and escapes, without which a stray space or line ending would be lost in the
+// message.
+fn as_item<T: Shown>(value: T) -> Text {
+  alone: [read T; 1] = [value]
+  "{alone}".trim_prefix("[").trim_suffix("]")
 }
