@@ -41,9 +41,13 @@ expect_output 'passed: 1 event, peak occupancy 0, 0 left in the queue, 1 underfl
 write_suite 'fifoscore.tolerate_underflow()' 'uses nothing'
 expect_refusal missing-uses
 
-printf 'limits\n  nobody may use hw/fifoscore.tolerate_underflow\n' >> package.stet
+# It can be forbidden along with every other opt-out, or by name. The last ban stays in place.
+unlimited=$(cat package.stet)
 write_suite 'fifoscore.tolerate_underflow()'
-expect_refusal over-limits
+for banned in 'other opt-outs' hw/fifoscore.tolerate_underflow; do
+  printf '%s\nlimits\n  nobody may use %s\n' "$unlimited" "$banned" > package.stet
+  expect_refusal over-limits
+done
 
 write_suite 'fifoscore.Mode { tolerates_underflow: true }'
 expect_refusal private-field
