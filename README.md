@@ -50,7 +50,7 @@ That function is the only way to get the mode, and it's marked as an opt-out. A 
     limits
       nobody may use hw/fifoscore.tolerate_underflow
 
-**Limits don't cover `test` blocks or .tests files.** If your suite is written as Stet tests, replay inside a function that says `uses nothing` and takes no `Mode`, which can't call it either.
+**Limits don't cover `test` blocks or .tests files.** If your suite is written as Stet tests, have it also expect `summary.underflows == 0`. A pass with no underflows is a pass in strict mode, whichever mode was used.
 
 ## What's proved
 These are proved for every capacity and trace, and in both modes unless one is named.
@@ -58,6 +58,7 @@ These are proved for every capacity and trace, and in both modes unless one is n
 - A pop that returns, as good, anything other than the oldest remaining value fails the replay. So no trace passes that loses, repeats, invents or reorders a value.
 - The model's occupancy never exceeds its capacity or goes below zero, and nor does that of a trace that passes.
 - In strict mode, a pop on an empty queue fails. In the tolerant mode, it still fails if it isn't flagged, and so does a flagged pop on a queue that isn't empty. `replay` and `Scoreboard.new` are both strict if they're given no mode.
+- A trace that passes with no underflows would pass in strict mode too.
 - A replay passes exactly when every event's cycle, flags, pop and push are right, as rules.stet defines that without the model.
 - A mismatch is the first wrong event, with its cycle and the values that were then waiting. It names a fault that the event really has, with the value that the trace showed. If there are several, it's the first in the order that NOTES.md gives.
 - A summary's peak, the cycle that first reached it, and its counts of events, remaining values and underflows are exact.

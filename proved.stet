@@ -85,6 +85,17 @@ pub proof fn only_flagged_empty_pops_are_excused<T: Key + Copy + Owned>(
   }
 }
 
+// A suite that can't forbid tolerance can still tell from a pass that it wasn't needed.
+pub proof fn pass_without_underflows_is_strict<T: Key + Copy + Owned>(
+  capacity: Size,
+  mode: Mode,
+  events: [Event<T>],
+) {
+  claim if replay(capacity, events, mode) returns :passed(summary) and summary.underflows == 0 {
+    is_correct(Design { capacity, may_underflow: false }, events)
+  }
+}
+
 // No trace passes if at any point it has overfilled the queue, or taken out more than it put in.
 pub proof fn pass_stays_in_bounds<T: Key + Copy + Owned>(
   capacity: Size,
@@ -155,6 +166,7 @@ fn keep_promises<T: Key + Copy + Owned>(run: Run<T>) {
   // No proof needs these steps, but without them their lemmas would be proved for Int alone.
   proof {
     pass_delivers_in_order(capacity, mode, events)
+    pass_without_underflows_is_strict(capacity, mode, events)
     if at < events.size {
       pass_stays_in_bounds(capacity, mode, events, at)
       if events[at].pop is not none {
