@@ -3,6 +3,7 @@
 ## Open questions
 - **What does the model do when it's asked to pop while empty?** SPEC.md says that any trace from driving the model passes, and also that a pop on an empty queue always fails in strict mode. Both hold only if the model never makes such a pop. So it holds the pop back, as a correct consumer does, and its trace shows no pop in that cycle.
 - **May a full queue accept a push in a cycle that also pops?** SPEC.md says that pushes on a full queue are refused, so no: a push and a pop in one event both see the queue as it was before the clock edge. Nor can a pop take the value that the same event pushes. A design that does either is captured as two events with the same cycle number.
+- **Should two events with one cycle number need the importer's consent?** They're always allowed, in strict mode too. So a monitor that logs an edge's push and pop separately hides a push on a full queue or a pop on an empty one, depending on their order, and can overstate the peak by one. README.md warns of this. The alternative is to fail a repeated cycle unless the caller says that the design passes values through.
 - **Does the tolerant mode excuse every pop on an empty queue?** SPEC.md speaks of designs that flag such a pop, so only a flagged one is excused. Its stale value isn't checked. This is the one exception to rule 2, since there's no oldest value to return.
 
 ## Rules that must always hold

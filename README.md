@@ -40,7 +40,11 @@ An `Event<T>` is one clock edge. T is the type of the queue's values: an integer
 | `pop` | `:returned(value)`, or `:underflow(value)` if the design flagged the value as stale |
 | `empty`, `full`, `count` | The occupancy flags just **before** the edge. One that's left out isn't checked. |
 
-The queue starts empty, so start a new replay after a reset. A push and a pop in one event both see the queue from before the edge. Events that share a cycle are replayed in order, so if your design takes a push while it's full and popping, give the pop and then the push as two events. If it lets a value fall through while it's empty, give the push first.
+The queue starts empty, so start a new replay after a reset. A push and a pop in one event both see the queue from before the edge.
+
+Events that share a cycle are replayed in order, and each sees what the one before it left. So if your design takes a push while it's full and popping, give the pop and then the push as two events. If it lets a value fall through while it's empty, give the push first, and that value then counts toward the peak. Either way, put the edge's flags on the first event alone.
+
+**Split an edge only if the design is meant to do that.** If your monitor logs pushes and pops on separate lines, join each edge's lines into one event. Otherwise a pop that comes first hides a push on a full queue, and a push that comes first hides a pop on an empty one, even in strict mode.
 
 ## Tolerating underflow
 A replay is strict by default, so any pop on an empty queue fails. For a design that flags such a pop and returns a stale value, pass `fifoscore.tolerate_underflow()` as the last argument of `replay` or `Scoreboard.new`. Flagged pops on an empty queue are then counted in the summary's `underflows`, and their values are ignored.

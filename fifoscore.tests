@@ -60,6 +60,18 @@ test "events that share a cycle are replayed in order" {
   expect replay(1, events) == :passed(Summary { events: 5, peak: 1, peak_cycle: 1, remaining: 1 })
 }
 
+test "an edge that's split in two has its flags on the first event" {
+  filled = [push(1, 7), Event { ..pop(2, 7), full: true }]
+  expect replay(1, filled[..] + [push(2, 8)]) is :passed(Summary { peak: 1, remaining: 1, .. })
+  expect replay(1, filled[..] + [Event { ..push(2, 8), full: true }])
+    is :failed(Mismatch { index: 2, fault: :wrong_full(true), .. })
+}
+
+test "a value that falls through an empty queue counts toward the peak" {
+  expect replay(1, [Event { ..push(1, 7), empty: true }, pop(1, 7)])
+    == :passed(Summary { events: 2, peak: 1, peak_cycle: 1 })
+}
+
 test "a cycle may be any number, but can't go back" {
   expect replay(1, [push(Int.min_value(), 7), pop(Int.max_value(), 7)]) is :passed(_)
   expect replay(1, [push(5, 7), pop(3, 7)])
