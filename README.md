@@ -31,7 +31,7 @@ fn main() -> u8 {
 demo/main.stet uses them all. Build it with `stet build demo/main.stet -o tmp/demo`.
 
 ## Traces
-An `Event<T>` is one clock edge. T is the type of the queue's values: an integer, or for a wide bus a Text, a `data` record or an array such as `[u64; 8]`. Lists and arrays of u8 are checked too, but their verdicts can't be printed. Only `cycle` is required.
+An `Event<T>` is one clock edge. T is the type of the queue's values: an integer, or for a wide bus a Text, a `data` record or an array such as `[u64; 8]`. Optionals, and lists and arrays of u8, are checked too. Stet doesn't print those bare, so to print their verdicts, put them in a record such as `data Packet { bytes: List<u8> }`. Only `cycle` is required.
 
 | Field | What was captured |
 |-|-|

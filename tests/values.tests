@@ -53,3 +53,11 @@ test "a verdict prints a record and its array in full" {
   expect "{replay(0, events)}"
     == "FAILED: cycle 3 (event 0): a full queue accepted Beat \{ address: 4, payload: [1, 2, 3, 4, 5, 6, 7, 8], is_last: true }; the model held []"
 }
+
+data Packet { bytes: List<u8> }
+
+test "a verdict prints bytes that are in a record" {
+  events: List<Event<Packet>> = [Event { cycle: 3, push: :accepted(Packet { bytes: [0, 255] }) }]
+  expect "{replay(0, events)}"
+    == "FAILED: cycle 3 (event 0): a full queue accepted Packet \{ bytes: [0, 255] }; the model held []"
+}
