@@ -58,8 +58,8 @@ That function is the only way to get the mode, and it's marked as an opt-out. A 
 
 ## What's proved
 These are proved for every capacity and trace, and in both modes unless one is named.
-- Any trace produced by driving a new model passes.
-- A pop that returns, as good, anything other than the oldest remaining value fails the replay. So no trace passes that loses, repeats, invents or reorders a value.
+- Any trace produced by driving a new model passes, when it's replayed with that model's capacity.
+- A pop that returns, as good, anything other than the oldest remaining value fails the replay. So no trace passes whose pops skip, repeat, invent or reorder a value.
 - The model's occupancy never exceeds its capacity or goes below zero, and nor does that of a trace that passes.
 - In strict mode, a pop on an empty queue fails. In the tolerant mode, it still fails if it isn't flagged, and so does a flagged pop on a queue that isn't empty. `replay` and `Scoreboard.new` are both strict if they're given no mode.
 - A trace that passes with no underflows would pass in strict mode too.
@@ -70,6 +70,8 @@ These are proved for every capacity and trace, and in both modes unless one is n
 - `replay`, `observe` and `drive` don't panic, apart from the limit on events below.
 
 **Where the proofs stop.** They're made for each type of value, and this package makes them for Int, u8, u64, Text, `[u64; 8]`, `[u8; 16]`, `List<u8>` and one `data` record that holds an array. The code is the same for other types. To prove it for yours, put a claim on a function of your own that calls the package, as test/importer.sh does, and `stet prove` then proves the package's claims that yours relies on. The proofs assume std's claims and that memory doesn't run out, and can't tell whether a trace was captured faithfully.
+
+**A pass doesn't show that every value came out.** A design can lose or corrupt a value that's never popped, and still pass. So drain the queue before the trace ends, and check that the summary's `remaining` is 0.
 
 **Only tested:** the printed text, that an importer can forbid the tolerant mode, and that a trace of 100 million events goes through.
 

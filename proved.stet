@@ -117,7 +117,7 @@ pub proof fn pass_stays_in_bounds<T: Key + Copy + Owned>(
   prove if n > 0 and is_correct(design, events) { occupancy(events[..n]) >= 0 }
 }
 
-// No trace passes that loses, repeats, invents or reorders a value. This uses nothing from
+// No trace passes whose pops skip, repeat, invent or reorder a value. This uses nothing from
 // rules.stet, so it would catch a slip there.
 pub proof fn pass_delivers_in_order<T: Key + Copy + Owned>(
   capacity: Size,
