@@ -136,3 +136,13 @@ test "a wrong text is printed so that it can be told from the oldest value" {
   expect "{replay(2, events)}"
     == `FAILED: cycle 2 (event 1): a pop returned "beef\x0d", which isn't the oldest value; the model held ["beef"]`
 }
+
+test "an edge that's logged on two lines can't hide a pop on an empty queue" {
+  expect "{replay(2, [push(5, 7), pop(5, 7)], each(strict, tolerate_underflow()))}"
+    == "FAILED: cycle 5 (event 1): the trace repeats this cycle; the model held [7]"
+}
+
+test "an edge that's logged on two lines can't hide a push on a full queue" {
+  expect "{replay(1, [push(1, 7), pop(2, 7), push(2, 8)])}"
+    == "FAILED: cycle 2 (event 2): the trace repeats this cycle; the model held []"
+}
