@@ -71,6 +71,44 @@ pub fn observe_by_default<T: Key + Copy + Owned>(capacity: Size, events: [Event<
   board.verdict()
 }
 
+// However a monitor divides its lines, no trace passes that has two events in one cycle.
+pub proof fn pass_repeats_no_cycle<T: Key + Copy + Owned>(
+  capacity: Size,
+  mode: Mode,
+  events: [Event<T>],
+  earlier: Size,
+  later: Size,
+) {
+  require earlier < later < events.size
+
+  claim if replay(capacity, events, mode) returns :passed(_) {
+    events[earlier].cycle < events[later].cycle
+  }
+}
+
+// Nor does one pass that took a value from a queue that was empty before that cycle, or gave one to
+// a queue that was full. This goes by cycle numbers, and not by the order of the events.
+pub proof fn pass_hides_nothing_in_a_cycle<T: Key + Copy + Owned>(
+  capacity: Size,
+  mode: Mode,
+  events: [Event<T>],
+  at: Size,
+) {
+  require at < events.size
+
+  spec held = held_before(events, events[at].cycle)
+
+  claim if replay(capacity, events, mode) returns :passed(_) {
+    (events[at].pop is not some(:returned(_)) or held > 0)
+      and (events[at].push is not some(:accepted(_)) or held < capacity)
+  }
+}
+
+spec fn held_before<T: Copy>(events: [Event<T>], cycle: Int) -> Int {
+  events.count(event => event.cycle < cycle and event.push is some(:accepted(_)))
+    - events.count(event => event.cycle < cycle and event.pop is some(:returned(_)))
+}
+
 // Tolerance can't hide a lost value, or stale data that was passed off as good.
 pub proof fn only_flagged_empty_pops_are_excused<T: Key + Copy + Owned>(
   capacity: Size,
@@ -169,6 +207,8 @@ fn keep_promises<T: Key + Copy + Owned>(run: Run<T>) {
     pass_without_underflows_is_strict(capacity, mode, events)
     if at < events.size {
       pass_stays_in_bounds(capacity, mode, events, at)
+      pass_hides_nothing_in_a_cycle(capacity, mode, events, at)
+      if at > 0 { pass_repeats_no_cycle(capacity, mode, events, 0, at) }
       if events[at].pop is not none {
         only_flagged_empty_pops_are_excused(capacity, mode, events, at)
         if occupancy(events[..at]) == 0 { empty_pop_fails_by_default(capacity, events, at) }
