@@ -24,19 +24,28 @@ pub type Summary = verdict.Summary
 pub type Mismatch<T> = verdict.Mismatch<T>
 pub type Fault<T> = verdict.Fault<T>
 
-// Whether a replay tolerates underflow pops. Importers can't build one, so `tolerate_underflow` is
-// the only source of tolerance, and to forbid that function is to forbid the mode.
-pub type Mode { pub readonly tolerates_underflow: Bool }
+// Which opt-outs a replay has. Importers can't build one, so each opt-out has one marked function
+// as its only source, and to forbid that function is to forbid the opt-out.
+pub type Mode { pub readonly tolerates_underflow: Bool, pub readonly allows_cycle_repeats: Bool }
 
-pub const strict: Mode = Mode { tolerates_underflow: false }
+pub const strict: Mode = Mode { tolerates_underflow: false, allows_cycle_repeats: false }
 
 // The mode for a design that flags a pop on an empty queue, and returns a stale value. Such a pop
 // is counted, and takes nothing from the model. Everything else is checked as in strict mode.
 pub restricted fn tolerate_underflow() -> Mode {
   weakens "A trace can pass although it pops an empty queue and gets a stale value."
-  claim result.tolerates_underflow
+  claim result.tolerates_underflow and not result.allows_cycle_repeats
 
-  Mode { tolerates_underflow: true }
+  Mode { ..strict, tolerates_underflow: true }
+}
+
+// The mode for a design that takes a push while it's full and popping, or lets a value fall through
+// while it's empty. Events that share a cycle are replayed in order, and the repeats are counted.
+pub restricted fn allow_cycle_repeats() -> Mode {
+  weakens "A trace can pass although a repeated cycle hides an underflow or an overflow."
+  claim result.allows_cycle_repeats and not result.tolerates_underflow
+
+  Mode { ..strict, allows_cycle_repeats: true }
 }
 
 // Checks a whole trace of a queue that starts empty.
@@ -45,7 +54,7 @@ pub fn replay<T: Key + Copy + Owned>(
   events: [Event<T>],
   mode: Mode = strict,
 ) -> Verdict<T> {
-  spec design = Design { capacity, may_underflow: mode.tolerates_underflow }
+  spec design = mode.design(capacity)
 
   claim (result is :passed(_)) == is_correct(design, events)
   claim is_right_verdict(result, design, events)
@@ -66,8 +75,8 @@ pub type Scoreboard<T: Key + Copy + Owned> {
   // Every event that it has been given. Only proofs have this, so it takes no memory.
   pub readonly observed: ProofOnly<List<Event<T>>> = proof_only([]),
 }
-  // The model counts the events, so if that count can't overflow then nor can this one.
-  where summary.underflows <= queue.cycle
+  // The model counts the events, so if that count can't overflow then nor can these.
+  where summary.underflows <= queue.cycle and summary.cycle_repeats <= queue.cycle
   claim if @mismatch is some(mismatch) {
     is_first_mismatch(mismatch, @design(), @observed)
   } else {
@@ -85,7 +94,7 @@ pub type Scoreboard<T: Key + Copy + Owned> {
   }
 
 pub fn Scoreboard.new(capacity: Size, mode: Mode = strict) -> Scoreboard<T> {
-  claim result.design() == Design { capacity, may_underflow: mode.tolerates_underflow }
+  claim result.design() == mode.design(capacity)
   claim result.observed.size == 0
 
   Scoreboard { mode, queue: Model<T>.new(capacity) }
@@ -104,7 +113,7 @@ pub fn Scoreboard.observe(edit self, event: Event<T>) {
     } else {
       spec held = @queue.contents()
       spec so_far = @summary
-      advance(edit @queue, edit @summary, event)
+      advance(edit @queue, edit @summary, event, is_repeat: @last_cycle == event.cycle)
       @last_cycle = event.cycle
 
       // The type's claim can be proved without these, but only by a long search.
@@ -135,13 +144,22 @@ fn Scoreboard.fault_in(self, event: Event<T>) -> Fault<T>? {
 
   // A trace that's out of order could hide a pop that really came before its push.
   if @last_cycle is some(last) and event.cycle < last { return :earlier_than(last) }
+
+  // The second event of a cycle sees the room or the value that the first one left, which could
+  // hide a push on a full queue or a pop on an empty one.
+  if @last_cycle == event.cycle and not @mode.allows_cycle_repeats { return :repeated_cycle }
   find_fault(@queue, event, @mode.tolerates_underflow)
 }
 
 // Has the model do what a faultless event did.
-fn advance<T: Key + Copy + Owned>(edit queue: Model<T>, edit summary: Summary, event: Event<T>) {
-  require summary.underflows <= queue.cycle
-  claim summary.underflows <= queue.cycle
+fn advance<T: Key + Copy + Owned>(
+  edit queue: Model<T>,
+  edit summary: Summary,
+  event: Event<T>,
+  is_repeat: Bool,
+) {
+  require summary.underflows <= queue.cycle, summary.cycle_repeats <= queue.cycle
+  claim summary.underflows <= queue.cycle and summary.cycle_repeats <= queue.cycle
 
   push: T? = if event.push is some(:accepted(value)) { value } else { none }
   _ = queue.drive(push, pop: event.pop is some(:returned(_)))
@@ -149,6 +167,7 @@ fn advance<T: Key + Copy + Owned>(edit queue: Model<T>, edit summary: Summary, e
   // The model has run one cycle for each event.
   summary.events = queue.cycle
   if event.pop is some(:underflow(_)) { summary.underflows += 1 }
+  if is_repeat { summary.cycle_repeats += 1 }
   summary.remaining = queue.occupancy()
   if summary.remaining > summary.peak {
     summary.peak = summary.remaining
@@ -157,6 +176,8 @@ fn advance<T: Key + Copy + Owned>(edit queue: Model<T>, edit summary: Summary, e
 }
 
 // What the scoreboard judges its events against.
-spec fn Scoreboard.design(self) -> Design {
-  Design { capacity: @queue.capacity, may_underflow: @mode.tolerates_underflow }
+spec fn Scoreboard.design(self) -> Design { @mode.design(@queue.capacity) }
+
+internal spec fn Mode.design(self, capacity: Int) -> Design {
+  Design { capacity, may_underflow: @tolerates_underflow, may_repeat_cycle: @allows_cycle_repeats }
 }

@@ -2,9 +2,11 @@ fn push(cycle: Int, value: Int) -> Event<Int> { Event { cycle, push: :accepted(v
 
 fn pop(cycle: Int, value: Int) -> Event<Int> { Event { cycle, pop: :returned(value) } }
 
-// Fills a queue of two with some values, and returns what's wrong with the event that follows.
+// Fills a queue of two with some values, the last in cycle 0, and returns what's wrong with the
+// event that follows.
 fn fault_after(held: [Int], event: Event<Int>) -> Fault<Int>? {
-  :failed(mismatch) = replay(2, held.map(value => push(0, value)) + [event]) else return none
+  pushes = List.filled_by(held.size, at => push(at + 1 - held.size, held[at]))
+  :failed(mismatch) = replay(2, pushes + [event]) else return none
   mismatch.fault
 }
 
@@ -55,21 +57,24 @@ test "a push and a pop in one event both see the queue from before it" {
   expect fault_after([7, 8], both) == :overflow(7)
 }
 
-test "events that share a cycle are replayed in order" {
+test "with consent, events that share a cycle are replayed in order" {
   events = [push(1, 7), pop(1, 7), push(2, 8), pop(3, 8), push(3, 9)]
-  expect replay(1, events) == :passed(Summary { events: 5, peak: 1, peak_cycle: 1, remaining: 1 })
+  expect replay(1, events, allow_cycle_repeats())
+    == :passed(Summary { events: 5, peak: 1, peak_cycle: 1, remaining: 1, cycle_repeats: 2 })
 }
 
 test "an edge that's split in two has its flags on the first event" {
+  mode = allow_cycle_repeats()
   filled = [push(1, 7), Event { ..pop(2, 7), full: true }]
-  expect replay(1, filled[..] + [push(2, 8)]) is :passed(Summary { peak: 1, remaining: 1, .. })
-  expect replay(1, filled[..] + [Event { ..push(2, 8), full: true }])
+  expect replay(1, filled[..] + [push(2, 8)], mode)
+    is :passed(Summary { peak: 1, remaining: 1, .. })
+  expect replay(1, filled[..] + [Event { ..push(2, 8), full: true }], mode)
     is :failed(Mismatch { index: 2, fault: :wrong_full(true), .. })
 }
 
 test "a value that falls through an empty queue counts toward the peak" {
-  expect replay(1, [Event { ..push(1, 7), empty: true }, pop(1, 7)])
-    == :passed(Summary { events: 2, peak: 1, peak_cycle: 1 })
+  expect replay(1, [Event { ..push(1, 7), empty: true }, pop(1, 7)], allow_cycle_repeats())
+    == :passed(Summary { events: 2, peak: 1, peak_cycle: 1, cycle_repeats: 1 })
 }
 
 test "a cycle may be any number, but can't go back" {
@@ -81,6 +86,8 @@ test "a cycle may be any number, but can't go back" {
 test "of several faults in one event, the cycle comes first, then the flags, the pop and the push" {
   var event = Event { ..pop(-1, 8), push: :accepted(9), empty: true, full: false, count: 0 }
   expect fault_after([7, 8], event) == :earlier_than(0)
+  event.cycle = 0
+  expect fault_after([7, 8], event) == :repeated_cycle
   event.cycle = 1
   expect fault_after([7, 8], event) == :wrong_empty(true)
   event.empty = none
@@ -145,4 +152,31 @@ test "an edge that's logged on two lines can't hide a pop on an empty queue" {
 test "an edge that's logged on two lines can't hide a push on a full queue" {
   expect "{replay(1, [push(1, 7), pop(2, 7), push(2, 8)])}"
     == "FAILED: cycle 2 (event 2): the trace repeats this cycle; the model held []"
+}
+
+test "with consent, those traces pass, and their repeats are counted" {
+  expect "{replay(2, [push(5, 7), pop(5, 7)], allow_cycle_repeats())}"
+    == "passed: 2 events, peak occupancy 1 at cycle 5, 0 left in the queue, 1 cycle repeat allowed"
+  expect "{replay(1, [push(1, 7), pop(2, 7), push(2, 8)], allow_cycle_repeats())}"
+    == "passed: 3 events, peak occupancy 1 at cycle 1, 1 left in the queue, 1 cycle repeat allowed"
+}
+
+test "a repeated cycle comes before its event's other faults, which consent doesn't excuse" {
+  events = [Event<Int> { cycle: 0 }, Event<Int> { cycle: 0, count: 9 }]
+  expect "{replay(2, events)}"
+    == "FAILED: cycle 0 (event 1): the trace repeats this cycle; the model held []"
+  expect "{replay(2, events, allow_cycle_repeats())}"
+    == "FAILED: cycle 0 (event 1): the count was 9; the model held []"
+}
+
+test "with consent, a cycle still can't go back" {
+  events = [5, 5, 4].map(cycle => Event<Int> { cycle })
+  expect "{replay(2, events, allow_cycle_repeats())}"
+    == "FAILED: cycle 4 (event 2): the trace goes back from cycle 5; the model held []"
+}
+
+test "a push and a pop in one event aren't a repeat" {
+  events = [push(1, 7), Event { ..push(2, 8), pop: :returned(7) }]
+  expect "{replay(2, events, allow_cycle_repeats())}"
+    == "passed: 2 events, peak occupancy 1 at cycle 1, 1 left in the queue"
 }

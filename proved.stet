@@ -8,6 +8,10 @@ import ./rules { Design, is_correct, is_right_verdict, leaves, occupancy, pop_co
 
 pub data Stimulus<T> { push: T?, pop: Bool }
 
+spec fn strict_design(capacity: Int) -> Design {
+  Design { capacity, may_underflow: false, may_repeat_cycle: false }
+}
+
 // Any trace produced by driving the model passes.
 pub fn replay_driven<T: Key + Copy + Owned>(
   capacity: Size,
@@ -16,7 +20,7 @@ pub fn replay_driven<T: Key + Copy + Owned>(
 ) -> Verdict<T> {
   claim result is :passed(summary) and summary.events == stimuli.size
 
-  spec design = Design { capacity, may_underflow: mode.tolerates_underflow }
+  spec design = mode.design(capacity)
   var model = Model<T>.new(capacity), events = List<Event<T>>()
   for at, stimulus in stimuli {
     invariant model.capacity == capacity and model.cycle == at and events.size == at
@@ -60,9 +64,10 @@ pub proof fn empty_pop_fails_by_default<T: Key + Copy + Owned>(
 
 // It's also what a scoreboard gets, so no pop that passed can have met an empty queue.
 pub fn observe_by_default<T: Key + Copy + Owned>(capacity: Size, events: [Event<T>]) -> Verdict<T> {
-  claim is_right_verdict(result, Design { capacity, may_underflow: false }, events)
+  claim is_right_verdict(result, strict_design(capacity), events)
   claim if result is :passed(summary) {
     summary.underflows == 0
+      and summary.cycle_repeats == 0
       and every at, event in events { event.pop is none or occupancy(events[..at]) > 0 }
   }
 
@@ -71,7 +76,7 @@ pub fn observe_by_default<T: Key + Copy + Owned>(capacity: Size, events: [Event<
   board.verdict()
 }
 
-// However a monitor divides its lines, no trace passes that has two events in one cycle.
+// Without consent, no trace passes that has two events in one cycle.
 pub proof fn pass_repeats_no_cycle<T: Key + Copy + Owned>(
   capacity: Size,
   mode: Mode,
@@ -79,11 +84,14 @@ pub proof fn pass_repeats_no_cycle<T: Key + Copy + Owned>(
   earlier: Size,
   later: Size,
 ) {
-  require earlier < later < events.size
+  require not mode.allows_cycle_repeats, earlier < later < events.size
 
   claim if replay(capacity, events, mode) returns :passed(_) {
     events[earlier].cycle < events[later].cycle
   }
+
+  spec design = mode.design(capacity)
+  if is_correct(design, events) { cycles_rise(design, events, earlier, later) }
 }
 
 // Nor does one pass that took a value from a queue that was empty before that cycle, or gave one to
@@ -94,7 +102,7 @@ pub proof fn pass_hides_nothing_in_a_cycle<T: Key + Copy + Owned>(
   events: [Event<T>],
   at: Size,
 ) {
-  require at < events.size
+  require not mode.allows_cycle_repeats, at < events.size
 
   spec held = held_before(events, events[at].cycle)
 
@@ -102,11 +110,37 @@ pub proof fn pass_hides_nothing_in_a_cycle<T: Key + Copy + Owned>(
     (events[at].pop is not some(:returned(_)) or held > 0)
       and (events[at].push is not some(:accepted(_)) or held < capacity)
   }
+
+  spec design = mode.design(capacity)
+  if is_correct(design, events) { held_before_is_occupancy(design, events, at, events.size) }
 }
 
 spec fn held_before<T: Copy>(events: [Event<T>], cycle: Int) -> Int {
   events.count(event => event.cycle < cycle and event.push is some(:accepted(_)))
     - events.count(event => event.cycle < cycle and event.pop is some(:returned(_)))
+}
+
+proof fn cycles_rise<T: Copy>(design: Design, events: [Event<T>], earlier: Int, later: Int) {
+  require is_correct(design, events), not design.may_repeat_cycle
+  require 0 <= earlier < later < events.size
+
+  claim events[earlier].cycle < events[later].cycle
+
+  if earlier < later - 1 { cycles_rise(design, events, earlier, later - 1) }
+}
+
+// Of the first n events, those in an earlier cycle than this one's are just those before it.
+proof fn held_before_is_occupancy<T: Copy>(design: Design, events: [Event<T>], at: Int, n: Int) {
+  require is_correct(design, events), not design.may_repeat_cycle
+  require 0 <= at < events.size, 0 <= n <= events.size
+
+  claim held_before(events[..n], events[at].cycle) == occupancy(events[..min(n, at)])
+
+  if n > 0 {
+    held_before_is_occupancy(design, events, at, n - 1)
+    if n - 1 < at { cycles_rise(design, events, n - 1, at) }
+    if at < n - 1 { cycles_rise(design, events, at, n - 1) }
+  }
 }
 
 // Tolerance can't hide a lost value, or stale data that was passed off as good.
@@ -123,14 +157,16 @@ pub proof fn only_flagged_empty_pops_are_excused<T: Key + Copy + Owned>(
   }
 }
 
-// A suite that can't forbid tolerance can still tell from a pass that it wasn't needed.
-pub proof fn pass_without_underflows_is_strict<T: Key + Copy + Owned>(
+// A suite that can't forbid the opt-outs can still tell from a pass that neither was needed.
+pub proof fn pass_that_excused_nothing_is_strict<T: Key + Copy + Owned>(
   capacity: Size,
   mode: Mode,
   events: [Event<T>],
 ) {
-  claim if replay(capacity, events, mode) returns :passed(summary) and summary.underflows == 0 {
-    is_correct(Design { capacity, may_underflow: false }, events)
+  claim if replay(capacity, events, mode) returns :passed(summary)
+      and summary.underflows == 0
+      and summary.cycle_repeats == 0 {
+    is_correct(strict_design(capacity), events)
   }
 }
 
@@ -150,7 +186,7 @@ pub proof fn pass_stays_in_bounds<T: Key + Copy + Owned>(
     0 <= accepted - returned <= summary.peak <= capacity
   }
 
-  spec design = Design { capacity, may_underflow: mode.tolerates_underflow }
+  spec design = mode.design(capacity)
   prove accepted - returned == occupancy(events[..n])
   prove if n > 0 and is_correct(design, events) { occupancy(events[..n]) >= 0 }
 }
@@ -169,7 +205,7 @@ pub proof fn pass_delivers_in_order<T: Key + Copy + Owned>(
     received.size + summary.remaining == sent.size and received == sent[..received.size]
   }
 
-  spec design = Design { capacity, may_underflow: mode.tolerates_underflow }
+  spec design = mode.design(capacity)
   if is_correct(design, events) { correct_delivers_in_order(design, events) }
 }
 
@@ -204,11 +240,14 @@ fn keep_promises<T: Key + Copy + Owned>(run: Run<T>) {
   // No proof needs these steps, but without them their lemmas would be proved for Int alone.
   proof {
     pass_delivers_in_order(capacity, mode, events)
-    pass_without_underflows_is_strict(capacity, mode, events)
+    pass_that_excused_nothing_is_strict(capacity, mode, events)
     if at < events.size {
       pass_stays_in_bounds(capacity, mode, events, at)
-      pass_hides_nothing_in_a_cycle(capacity, mode, events, at)
-      if at > 0 { pass_repeats_no_cycle(capacity, mode, events, 0, at) }
+      if not mode.allows_cycle_repeats {
+        pass_hides_nothing_in_a_cycle(capacity, mode, events, at)
+        if at > 0 { pass_repeats_no_cycle(capacity, mode, events, 0, at) }
+      }
+
       if events[at].pop is not none {
         only_flagged_empty_pops_are_excused(capacity, mode, events, at)
         if occupancy(events[..at]) == 0 { empty_pop_fails_by_default(capacity, events, at) }

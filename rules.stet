@@ -6,7 +6,7 @@ import ./trace { Event }
 import ./verdict { Fault, Mismatch, Summary, Verdict }
 
 // The queue that a trace is judged against.
-pub spec data Design { capacity: Int, may_underflow: Bool }
+pub spec data Design { capacity: Int, may_underflow: Bool, may_repeat_cycle: Bool }
 
 // Every value that the queue accepted, in order.
 pub spec fn pushed<T: Copy>(events: [Event<T>]) -> [T] {
@@ -26,6 +26,15 @@ pub spec fn occupancy<T: Copy>(events: [Event<T>]) -> Int {
   pushed(events).size - pop_count(events)
 }
 
+// How many events have the cycle of the event before them.
+pub spec fn repeat_count<T: Copy>(events: [Event<T>]) -> Int {
+  claim result >= 0
+
+  last = events.last() else return 0
+  before = events[..events.size - 1]
+  repeat_count(before) + if before.last()?.cycle == last.cycle { 1 } else { 0 }
+}
+
 // Whether these are the values that have been pushed and not yet popped, oldest first.
 pub spec fn leaves<T: Copy>(events: [Event<T>], contents: [T]) -> Bool {
   occupancy(events) >= 0 and identical(contents, pushed(events)[pop_count(events)..])
@@ -34,7 +43,12 @@ pub spec fn leaves<T: Copy>(events: [Event<T>], contents: [T]) -> Bool {
 // Whether a correct queue could produce this event after those.
 pub spec fn may_follow<T: Copy>(design: Design, before: [Event<T>], event: Event<T>) -> Bool {
   held = occupancy(before)
-  is_in_order = if before.last() is some(last) { last.cycle <= event.cycle } else { true }
+  is_in_order = match before.last() {
+    none => true
+    some(last) =>
+      last.cycle < event.cycle or (last.cycle == event.cycle and design.may_repeat_cycle)
+  }
+
   flags_match = (event.empty is none or event.empty == (held == 0))
     and (event.full is none or event.full == (held == design.capacity))
     and (event.count is none or (event.count is some(count) and count == held))
@@ -79,6 +93,7 @@ pub spec fn summarizes<T: Copy>(summary: Summary, design: Design, events: [Event
   summary.events == events.size
     and summary.remaining == occupancy(events)
     and summary.underflows == events.count(event => event.pop is some(:underflow(_)))
+    and summary.cycle_repeats == repeat_count(events)
     and peaks_at(events, summary.peak)
     and is_peak_cycle(events, summary.peak, summary.peak_cycle)
     and summary.peak <= design.capacity
@@ -94,6 +109,7 @@ pub spec fn has_fault<T: Copy>(
   held = occupancy(before)
   match fault {
     :earlier_than(cycle) => before.last()?.cycle == cycle and event.cycle < cycle
+    :repeated_cycle => before.last()?.cycle == event.cycle and not design.may_repeat_cycle
     :wrong_empty(flag) => event.empty == flag and flag != (held == 0)
     :wrong_full(flag) => event.full == flag and flag != (held == design.capacity)
     :wrong_count(count) => event.count == count and count != held
@@ -115,7 +131,7 @@ pub spec fn has_fault<T: Copy>(
 // Of several faults in one event, the one with the lowest rank is reported.
 spec fn rank<T: Copy>(fault: Fault<T>) -> Int {
   match fault {
-    :earlier_than(_) => 0
+    :earlier_than(_) | :repeated_cycle => 0
     :wrong_empty(_) => 1
     :wrong_full(_) => 2
     :wrong_count(_) => 3

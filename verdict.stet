@@ -12,6 +12,8 @@ pub data Summary {
   remaining: Size = 0,
   // How many underflow pops were tolerated. It's always 0 in strict mode.
   underflows: Int = 0,
+  // How many events had the cycle of the event before them. It's always 0 in strict mode.
+  cycle_repeats: Int = 0,
 }
 
 // The first event that the model disagrees with.
@@ -28,12 +30,14 @@ pub data Mismatch<T> {
 pub type Fault<T> =
   // The event's cycle is earlier than this one, which is that of the event before it.
   | earlier_than(Int)
+  // The event has the cycle of the event before it, and the mode doesn't allow that.
+  | repeated_cycle
   | wrong_empty(Bool)
   | wrong_full(Bool)
   | wrong_count(Int)
   // A pop returned this, and not the oldest value.
   | wrong_value(T)
-  // A pop on an empty queue was flagged as an underflow, and the mode is strict.
+  // A pop on an empty queue was flagged as an underflow, and the mode doesn't tolerate that.
   | underflow
   // A pop on an empty queue returned this as if it were good.
   | unflagged_underflow(T)
@@ -62,6 +66,10 @@ Summary is Shown {
       line.add(", {@underflows.with_noun("underflow", "underflows")} tolerated")
     }
 
+    if @cycle_repeats > 0 {
+      line.add(", {@cycle_repeats.with_noun("cycle repeat", "cycle repeats")} allowed")
+    }
+
     line
   }
 }
@@ -76,6 +84,7 @@ Fault<T: Shown> is Shown {
   fn text(self) -> Text {
     match self {
       :earlier_than(cycle) => "the trace goes back from cycle {cycle}"
+      :repeated_cycle => "the trace repeats this cycle"
       :wrong_empty(flag) => "the empty flag was {flag}"
       :wrong_full(flag) => "the full flag was {flag}"
       :wrong_count(count) => "the count was {count}"

@@ -16,6 +16,7 @@ test "a failure prints its cycle, its fault and the model's contents" {
 
 test "each fault says what the trace showed" {
   expect described(:earlier_than(5)) == "the trace goes back from cycle 5"
+  expect described(:repeated_cycle) == "the trace repeats this cycle"
   expect described(:wrong_empty(true)) == "the empty flag was true"
   expect described(:wrong_full(false)) == "the full flag was false"
   expect described(:wrong_count(3)) == "the count was 3"
@@ -37,6 +38,6 @@ test "a fault writes its value just as a list of contents would" (fault: Fault<T
       expect "{fault}".contains("{[value]}".trim_prefix("[").trim_suffix("]"))
     // These hold no value. There's no `else`, so that a new fault has to be given an arm.
     :earlier_than(_) | :wrong_empty(_) | :wrong_full(_) | :wrong_count(_) => {}
-    :underflow | :false_underflow => {}
+    :repeated_cycle | :underflow | :false_underflow => {}
   }
 }

@@ -49,7 +49,7 @@ for banned in 'other opt-outs' hw/fifoscore.tolerate_underflow; do
   expect_refusal over-limits
 done
 
-write_suite 'fifoscore.Mode { tolerates_underflow: true }'
+write_suite 'fifoscore.Mode { tolerates_underflow: true, allows_cycle_repeats: true }'
 expect_refusal private-field
 
 write_suite 'fifoscore.strict' 'uses nothing'

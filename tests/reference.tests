@@ -2,7 +2,8 @@
 // a slip that the code and its claims share.
 
 import fifoscore {
-  Event, Fault, Mismatch, Model, Scoreboard, Summary, Verdict, replay, strict, tolerate_underflow,
+  Event, Fault, Mismatch, Model, Scoreboard, Summary, Verdict, allow_cycle_repeats, replay, strict,
+  tolerate_underflow,
 }
 
 // There are few values and little room, so that values repeat and the queue often fills.
@@ -45,12 +46,21 @@ fn plain_faults(
   faults
 }
 
-fn plain_replay(capacity: Size, events: [Event<Small>], may_underflow: Bool) -> Verdict<Small> {
+fn plain_replay(
+  capacity: Size,
+  events: [Event<Small>],
+  may_underflow: Bool = false,
+  may_repeat: Bool = false,
+) -> Verdict<Small> {
   var held = List<Small>(), sizes = List<Size>()
   for index, event in events {
     var faults = plain_faults(capacity, may_underflow, held, event)
     if index > 0 and event.cycle < events[index - 1].cycle {
       faults.insert(0, :earlier_than(events[index - 1].cycle))
+    }
+
+    if not may_repeat and events[..index].last()?.cycle == event.cycle {
+      faults.insert(0, :repeated_cycle)
     }
 
     if faults.first() is some(fault) {
@@ -69,12 +79,16 @@ fn plain_replay(capacity: Size, events: [Event<Small>], may_underflow: Bool) -> 
     peak_cycle: if peak > 0 { sizes.find(peak).map(at => events[at].cycle) } else { none },
     remaining: held.size,
     underflows: events.count(event => event.pop is some(:underflow(_))),
+    cycle_repeats: events.size - Set.of(events.map(event => event.cycle)).size,
   })
 }
 
 fn expect_agreement(capacity: Size, events: [Event<Small>]) {
-  expect replay(capacity, events, strict) == plain_replay(capacity, events, false)
-  expect replay(capacity, events, tolerate_underflow()) == plain_replay(capacity, events, true)
+  expect replay(capacity, events, strict) == plain_replay(capacity, events)
+  expect replay(capacity, events, tolerate_underflow())
+    == plain_replay(capacity, events, may_underflow: true)
+  expect replay(capacity, events, allow_cycle_repeats())
+    == plain_replay(capacity, events, may_repeat: true)
 }
 
 test "a driven trace passes, with the plain version's summary" (
@@ -96,6 +110,7 @@ test "a spoiled trace gets the plain version's verdict" (
   for at, event in events {
     for spoiled in [
       Event { ..event, cycle: noise.cycle },
+      Event { ..event, cycle: event.cycle - 1 },
       Event { ..event, push: noise.push },
       Event { ..event, pop: noise.pop },
       Event { ..event, empty: noise.empty, full: noise.full, count: noise.count },
@@ -106,8 +121,9 @@ test "a spoiled trace gets the plain version's verdict" (
   }
 }
 
-// An event from the model, or one of any kind that the model takes no part in.
-type Step = drive(Stimulus) | underflow(Small) | noise(Event<Small>)
+// An event from the model, in a new cycle or in that of the event before it, or one of any kind
+// that the model takes no part in.
+type Step = drive(Stimulus) | repeat(Stimulus) | underflow(Small) | noise(Event<Small>)
 
 test "a scoreboard gives the plain version's verdict after every event" (
   capacity: Small,
@@ -116,17 +132,24 @@ test "a scoreboard gives the plain version's verdict after every event" (
   var model = Model<Small>.new(capacity), events = List<Event<Small>>()
   var by_default = Scoreboard<Small>.new(capacity)
   var tolerant = Scoreboard<Small>.new(capacity, tolerate_underflow())
+  var consenting = Scoreboard<Small>.new(capacity, allow_cycle_repeats())
   for step in steps {
     event: Event<Small> = match step {
       :drive(stimulus) => model.drive(stimulus.push, stimulus.pop)
-      :underflow(stale) => Event { cycle: model.cycle, pop: :underflow(stale) }
+      :repeat(stimulus) => Event {
+        ..model.drive(stimulus.push, stimulus.pop),
+        cycle: events.last()?.cycle else 0,
+      }
+      :underflow(stale) => Event { cycle: model.drive().cycle, pop: :underflow(stale) }
       :noise(noise) => noise
     }
 
     events.push(event)
     by_default.observe(event)
     tolerant.observe(event)
-    expect by_default.verdict() == plain_replay(capacity, events, false)
-    expect tolerant.verdict() == plain_replay(capacity, events, true)
+    consenting.observe(event)
+    expect by_default.verdict() == plain_replay(capacity, events)
+    expect tolerant.verdict() == plain_replay(capacity, events, may_underflow: true)
+    expect consenting.verdict() == plain_replay(capacity, events, may_repeat: true)
   }
 }
