@@ -48,6 +48,17 @@ pub restricted fn allow_cycle_repeats() -> Mode {
   Mode { ..strict, allows_cycle_repeats: true }
 }
 
+// Returns a mode with the opt-outs of both. It adds none of its own, so it needn't be marked.
+pub fn Mode.plus(self, other: Mode) -> Mode {
+  claim result.tolerates_underflow == (@tolerates_underflow or other.tolerates_underflow)
+  claim result.allows_cycle_repeats == (@allows_cycle_repeats or other.allows_cycle_repeats)
+
+  Mode {
+    tolerates_underflow: @tolerates_underflow or other.tolerates_underflow,
+    allows_cycle_repeats: @allows_cycle_repeats or other.allows_cycle_repeats,
+  }
+}
+
 // Checks a whole trace of a queue that starts empty.
 pub fn replay<T: Key + Copy + Owned>(
   capacity: Size,

@@ -180,3 +180,15 @@ test "a push and a pop in one event aren't a repeat" {
   expect "{replay(2, events, allow_cycle_repeats())}"
     == "passed: 2 events, peak occupancy 1 at cycle 1, 1 left in the queue"
 }
+
+test "a trace that needs both opt-outs passes only with both" {
+  events = [Event<Int> { cycle: 3, pop: :underflow(0) }, push(3, 7), push(3, 8), pop(4, 7)]
+  tolerance = tolerate_underflow()
+  consent = allow_cycle_repeats()
+  expect "{replay(2, events, each(tolerance.plus(consent), consent.plus(tolerance)))}"
+    == "passed: 4 events, peak occupancy 2 at cycle 3, 1 left in the queue, 1 underflow tolerated, 2 cycle repeats allowed"
+  expect "{replay(2, events, each(consent, consent.plus(consent), strict.plus(consent)))}"
+    == "FAILED: cycle 3 (event 0): an empty queue was popped; the model held []"
+  expect "{replay(2, events, each(tolerance, tolerance.plus(tolerance), tolerance.plus(strict)))}"
+    == "FAILED: cycle 3 (event 1): the trace repeats this cycle; the model held []"
+}

@@ -2,8 +2,8 @@
 // a slip that the code and its claims share.
 
 import fifoscore {
-  Event, Fault, Mismatch, Model, Scoreboard, Summary, Verdict, allow_cycle_repeats, replay, strict,
-  tolerate_underflow,
+  Event, Fault, Mismatch, Mode, Model, Scoreboard, Summary, Verdict, allow_cycle_repeats, replay,
+  strict, tolerate_underflow,
 }
 
 // There are few values and little room, so that values repeat and the queue often fills.
@@ -83,12 +83,18 @@ fn plain_replay(
   })
 }
 
+fn mode_for(may_underflow: Bool, may_repeat: Bool) -> Mode {
+  tolerance = if may_underflow { tolerate_underflow() } else { strict }
+  if may_repeat { tolerance.plus(allow_cycle_repeats()) } else { tolerance }
+}
+
 fn expect_agreement(capacity: Size, events: [Event<Small>]) {
-  expect replay(capacity, events, strict) == plain_replay(capacity, events)
-  expect replay(capacity, events, tolerate_underflow())
-    == plain_replay(capacity, events, may_underflow: true)
-  expect replay(capacity, events, allow_cycle_repeats())
-    == plain_replay(capacity, events, may_repeat: true)
+  for may_underflow in [false, true] {
+    for may_repeat in [false, true] {
+      expect replay(capacity, events, mode_for(may_underflow, may_repeat))
+        == plain_replay(capacity, events, may_underflow, may_repeat)
+    }
+  }
 }
 
 test "a driven trace passes, with the plain version's summary" (
@@ -133,6 +139,7 @@ test "a scoreboard gives the plain version's verdict after every event" (
   var by_default = Scoreboard<Small>.new(capacity)
   var tolerant = Scoreboard<Small>.new(capacity, tolerate_underflow())
   var consenting = Scoreboard<Small>.new(capacity, allow_cycle_repeats())
+  var with_both = Scoreboard<Small>.new(capacity, tolerate_underflow().plus(allow_cycle_repeats()))
   for step in steps {
     event: Event<Small> = match step {
       :drive(stimulus) => model.drive(stimulus.push, stimulus.pop)
@@ -148,8 +155,11 @@ test "a scoreboard gives the plain version's verdict after every event" (
     by_default.observe(event)
     tolerant.observe(event)
     consenting.observe(event)
+    with_both.observe(event)
     expect by_default.verdict() == plain_replay(capacity, events)
     expect tolerant.verdict() == plain_replay(capacity, events, may_underflow: true)
     expect consenting.verdict() == plain_replay(capacity, events, may_repeat: true)
+    expect with_both.verdict()
+      == plain_replay(capacity, events, may_underflow: true, may_repeat: true)
   }
 }
