@@ -62,7 +62,17 @@ pub proof fn empty_pop_fails_by_default<T: Key + Copy + Owned>(
   }
 }
 
-// It's also what a scoreboard gets, so no pop that passed can have met an empty queue.
+// Naming no mode gives no consent to repeated cycles either.
+pub proof fn replay_is_strict_by_default<T: Key + Copy + Owned>(
+  capacity: Size,
+  events: [Event<T>],
+) {
+  claim if replay(capacity, events) returns verdict {
+    is_right_verdict(verdict, strict_design(capacity), events)
+  }
+}
+
+// A scoreboard is strict by default too, so no pop that passed can have met an empty queue.
 pub fn observe_by_default<T: Key + Copy + Owned>(capacity: Size, events: [Event<T>]) -> Verdict<T> {
   claim is_right_verdict(result, strict_design(capacity), events)
   claim if result is :passed(summary) {
@@ -239,6 +249,7 @@ fn keep_promises<T: Key + Copy + Owned>(run: Run<T>) {
 
   // No proof needs these steps, but without them their lemmas would be proved for Int alone.
   proof {
+    replay_is_strict_by_default(capacity, events)
     pass_delivers_in_order(capacity, mode, events)
     pass_that_excused_nothing_is_strict(capacity, mode, events)
     if at < events.size {
