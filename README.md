@@ -35,37 +35,47 @@ An `Event<T>` is one clock edge. T is the type of the queue's values: an integer
 
 | Field | What was captured |
 |-|-|
-| `cycle` | The edge's number. Idle cycles can be left out, but a number that goes back is a mismatch. |
+| `cycle` | The edge's number. Idle cycles can be left out, but a number that goes back or repeats is a mismatch. |
 | `push` | `:accepted(value)` or `:refused(value)` |
 | `pop` | `:returned(value)`, or `:underflow(value)` if the design flagged the value as stale |
 | `empty`, `full`, `count` | The occupancy flags just **before** the edge. One that's left out isn't checked. |
 
 The queue starts empty, so start a new replay after a reset. A push and a pop in one event both see the queue from before the edge.
 
-Events that share a cycle are replayed in order, and each sees what the one before it left. So if your design takes a push while it's full and popping, give the pop and then the push as two events. If it lets a value fall through while it's empty, give the push first, and that value then counts toward the peak. Either way, put the edge's flags on the first event alone.
+**If your monitor logs pushes and pops on separate lines, join each edge's lines into one event.** Otherwise the replay fails with "the trace repeats this cycle". Don't consent to repeated cycles just to get past that: a pop that comes first would then hide a push on a full queue, and a push that comes first would hide a pop on an empty one.
 
-**Split an edge only if the design is meant to do that.** If your monitor logs pushes and pops on separate lines, join each edge's lines into one event. Otherwise a pop that comes first hides a push on a full queue, and a push that comes first hides a pop on an empty one, even in strict mode.
+## Opt-outs
+A replay is strict by default, so any pop on an empty queue fails, and so does a repeated cycle. Each rule has its own opt-out, which you pass as the last argument of `replay` or `Scoreboard.new`.
 
-## Tolerating underflow
-A replay is strict by default, so any pop on an empty queue fails. For a design that flags such a pop and returns a stale value, pass `fifoscore.tolerate_underflow()` as the last argument of `replay` or `Scoreboard.new`. Flagged pops on an empty queue are then counted in the summary's `underflows`, and their values are ignored.
+| Mode | When to use it | What it counts in the summary |
+|-|-|-|
+| `fifoscore.tolerate_underflow()` | The design flags a pop on an empty queue, and returns a stale value. That value is ignored. | `underflows`: flagged pops on an empty queue |
+| `fifoscore.allow_cycle_repeats()` | The design is meant to take a push while it's full and popping, or to let a value fall through while it's empty. | `cycle_repeats`: events with the cycle of the event before them |
 
-That function is the only way to get the mode, and it's marked as an opt-out. A sign-off suite forbids it in its package.stet, and a program that uses it then doesn't build:
+For both, pass `fifoscore.tolerate_underflow().plus(fifoscore.allow_cycle_repeats())`.
+
+`allow_cycle_repeats()` is your consent to split an edge in two. Events that share a cycle are then replayed in order, and each sees what the one before it left. For a push while full, give the pop and then the push. For a value that falls through, give the push first, and that value then counts toward the peak. Either way, put the edge's flags on the first event alone. Split only the edges where the design is meant to do that, and keep the rest joined. A cycle that goes back still fails.
+
+Each function is the only way to get its opt-out, and neither gives the other. A sign-off suite forbids either or both in its package.stet, and a program that uses a forbidden one then doesn't build:
 
     limits
       nobody may use hw/fifoscore.tolerate_underflow
+      nobody may use hw/fifoscore.allow_cycle_repeats
 
-**Limits don't cover `test` blocks or .tests files.** If your suite is written as Stet tests, have it also expect `summary.underflows == 0`. A pass with no underflows is a pass in strict mode, whichever mode was used.
+**Limits don't cover `test` blocks or .tests files.** If your suite is written as Stet tests, have it also expect `summary.underflows == 0` and `summary.cycle_repeats == 0`. Such a pass is a pass in strict mode, whichever mode was used.
 
 ## What's proved
-These are proved for every capacity and trace, and in both modes unless one is named.
+These are proved for every capacity and trace, and in every mode unless one is named.
 - Any trace produced by driving a new model passes, when it's replayed with that model's capacity.
 - A pop that returns, as good, anything other than the oldest remaining value fails the replay. So no trace passes whose pops skip, repeat, invent or reorder a value.
 - The model's occupancy never exceeds its capacity or goes below zero, and nor does that of a trace that passes.
-- In strict mode, a pop on an empty queue fails. In the tolerant mode, it still fails if it isn't flagged, and so does a flagged pop on a queue that isn't empty. `replay` and `Scoreboard.new` are both strict if they're given no mode.
-- A trace that passes with no underflows would pass in strict mode too.
+- Unless underflow is tolerated, a pop on an empty queue fails. If it is, such a pop still fails if it isn't flagged, and so does a flagged pop on a queue that isn't empty.
+- Without consent to repeated cycles, no trace passes in which two events have the same cycle number. Nor does one in which a pop returns a value as good though the queue was empty before that cycle, or a push is accepted though it was full.
+- `tolerate_underflow()` and `allow_cycle_repeats()` each give their own opt-out and not the other, and `plus` gives just those of its two modes. `replay` and `Scoreboard.new` have neither if they're given no mode.
+- A trace that passes with no underflows and no cycle repeats would pass in strict mode too.
 - A replay passes exactly when every event's cycle, flags, pop and push are right, as rules.stet defines that without the model.
 - A mismatch is the first wrong event, with its cycle and the values that were then waiting. It names a fault that the event really has, with the value that the trace showed. If there are several, it's the first in the order that NOTES.md gives.
-- A summary's peak, the cycle that first reached it, and its counts of events, remaining values and underflows are exact.
+- A summary's peak, the cycle that first reached it, and its counts of events, remaining values, underflows and cycle repeats are exact.
 - Whenever a `Scoreboard` is asked, its verdict on the events so far meets the last three rules too. No call changes its capacity or its mode, or takes back a mismatch.
 - `replay`, `observe` and `drive` don't panic, apart from the limit on events below.
 
@@ -73,6 +83,6 @@ These are proved for every capacity and trace, and in both modes unless one is n
 
 **A pass doesn't show that every value came out.** A design can lose or corrupt a value that's never popped, and still pass. So drain the queue before the trace ends, and check that the summary's `remaining` is 0.
 
-**Only tested:** the printed text, that an importer can forbid the tolerant mode, and that a trace of 100 million events goes through.
+**Only tested:** the printed text, that an importer can forbid each opt-out, and that traces of 100 million cycles go through.
 
 **Checked at run time:** that a capacity isn't negative, where your code passes it, and that a model or a scoreboard counts at most 2^63 - 1 events. That limit is the one call of `panic` that `stet add` reports, and is 292 years away at a billion events a second. The package has no unproved guards.
