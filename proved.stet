@@ -148,6 +148,8 @@ proof fn held_before_is_occupancy<T: Copy>(design: Design, events: [Event<T>], a
 
   if n > 0 {
     held_before_is_occupancy(design, events, at, n - 1)
+
+    // The last of them has an earlier cycle if it comes before this one, and otherwise it doesn't.
     if n - 1 < at { cycles_rise(design, events, n - 1, at) }
     if at < n - 1 { cycles_rise(design, events, at, n - 1) }
   }
