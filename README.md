@@ -35,7 +35,7 @@ An `Event<T>` is one clock edge. T is the type of the queue's values: an integer
 
 | Field | What was captured |
 |-|-|
-| `cycle` | The edge's number. Idle cycles can be left out, but a number that goes back or repeats is a mismatch. |
+| `cycle` | The edge's number. Idle cycles can be left out, but a number that goes back is a mismatch, and so is one that repeats without your consent (below). |
 | `push` | `:accepted(value)` or `:refused(value)` |
 | `pop` | `:returned(value)`, or `:underflow(value)` if the design flagged the value as stale |
 | `empty`, `full`, `count` | The occupancy flags just **before** the edge. One that's left out isn't checked. |
