@@ -4,7 +4,9 @@
 must be proved
 
 import ./fifoscore { Event, Mode, Model, Scoreboard, Verdict, replay }
-import ./rules { Design, is_correct, is_right_verdict, leaves, occupancy, pop_count, pushed }
+import ./rules {
+  Design, is_correct, is_right_verdict, leaves, occupancy, pop_count, pushed, repeat_count,
+}
 
 pub data Stimulus<T> { push: T?, pop: Bool }
 
@@ -180,6 +182,17 @@ pub proof fn pass_that_excused_nothing_is_strict<T: Key + Copy + Owned>(
       and summary.cycle_repeats == 0 {
     is_correct(strict_design(capacity), events)
   }
+
+  // The claim can be proved without this, but only by a long search.
+  if repeat_count(events) == 0 { no_event_repeats(events) }
+}
+
+proof fn no_event_repeats<T: Copy>(events: [Event<T>]) {
+  require repeat_count(events) == 0
+
+  claim every at, event in events { events[..at].last()?.cycle != event.cycle }
+
+  if events.size > 0 { no_event_repeats(events[..events.size - 1]) }
 }
 
 // No trace passes if at any point it has overfilled the queue, or taken out more than it put in.
