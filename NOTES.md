@@ -1,7 +1,9 @@
 # Notes
 
 ## Open questions
-None.
+The ticket for captures leaves these open. Each has the answer that can't let a bad capture pass.
+- Is a tab a space? Here it isn't, so a cell that's read is bad if it has one, and a line of tabs isn't blank.
+- Does a CR with no LF after it end a line, as in a capture that was cut off between the two? Here it doesn't, so it's part of the last cell.
 
 ## Rules that must always hold
 1. Any trace produced by driving the model itself passes. So the model holds back a pop while it's empty, as a correct consumer does, and its trace shows no pop in that cycle.
@@ -15,6 +17,11 @@ None.
 9. Without consent, no trace passes in which two events have the same cycle number. With it, such events are replayed in order. A cycle that goes back always fails.
 10. Tolerance of underflow and consent to repeated cycles each come only from their own marked function, which an importer can forbid. Neither gives the other. `strict`, and giving no mode, mean neither.
 11. A pass with no underflows and no cycle repeats would pass in strict mode too, whichever mode was used.
+12. A capture passes only if it has an event, every event line was understood, and every value popped as good was read and checked.
+13. A readable capture gets the verdict that `replay` would give its events, in the same mode.
+14. Given a line at a time, a capture's answer at any point is that of the whole text so far, and asking changes nothing.
+15. A capture's lines are judged in order, each read before it's checked, and the first problem is the answer. That holds when a pop's value comes after a later line's problem, too.
+16. A capture's values are compared as numbers, whatever their width.
 
 ## Other rules
 - A capacity may be 0. That queue is both empty and full.
@@ -22,3 +29,8 @@ None.
 - An empty trace passes, and so does one that ends with values still in the queue. The summary shows both.
 - A cycle repeat is an event with the cycle of the event before it, so three events in one cycle are two repeats. If there are any, a printed summary ends with their count, after any underflows.
 - A printed verdict is one line. A fault's value is written as it would be among the model's contents, so a Text has quotes and escapes.
+- In a capture, a line of nothing but spaces is blank, and a `#` begins a comment only as the line's first character.
+- Column names are case-sensitive, and an empty one is unknown. A name is repeated where it appears the second time. Names that begin with `_` may repeat.
+- A cell that holds 0 or 1 is just that digit, so `01` is bad. A decimal may have leading zeros.
+- A problem quotes its cell or name without the spaces around it, and with a Text's escapes, so a printed answer is one line too. A byte that isn't UTF-8 prints as U+FFFD.
+- A line can give a waiting pop its value even if its own other cells are bad, or its event is wrong. Pops that share a cycle get the same value.
