@@ -102,7 +102,7 @@ Fault<T: Shown> is Shown {
 // Writes a value as a list writes its items, so that it can be compared with the model's contents.
 // A Text gets quotes and escapes, without which a stray space or line ending would be lost in the
 // message.
-fn as_item<T: Shown>(value: T) -> Text {
+pub fn as_item<T: Shown>(value: T) -> Text {
   alone: [read T; 1] = [value]
   "{alone}".trim_prefix("[").trim_suffix("]")
 }
