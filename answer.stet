@@ -8,6 +8,12 @@ pub type Problem =
   | unknown_column(Text)
   | repeated_column(Column)
   | missing_column(Column)
+  // A line should have had the first number of cells, and has the second.
+  | wrong_cell_count(Size, Size)
+  // A cell that had to be read holds this.
+  | bad_cell(Column, Text)
+  // No line gives the value of a pop that returned one as good.
+  | missing_value
 
 Problem is Shown {
   fn text(self) -> Text {
@@ -15,6 +21,9 @@ Problem is Shown {
       :unknown_column(name) => "unknown column {as_item(name)}"
       :repeated_column(column) => "repeated column \"{column.name}\""
       :missing_column(column) => "missing column \"{column.name}\""
+      :wrong_cell_count(expected, found) => "expected {expected} cells, found {found}"
+      :bad_cell(column, cell) => "{column.name} is {as_item(cell)}"
+      :missing_value => "the pop's value is missing"
     }
   }
 }
