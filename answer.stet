@@ -1,7 +1,11 @@
 // What the check of a capture reports.
 
 import ./columns { Column }
-import ./verdict { as_item }
+import ./hex { Hex }
+import ./verdict { Mismatch, Summary, Verdict, as_item }
+
+// The numbers are those of lines, from 1. A capture with no events has no line to name.
+pub type Answer = passed(Summary) | failed(Int, Mismatch<Hex>) | unreadable(Int?, Problem)
 
 // Why a capture is unreadable.
 pub type Problem =
@@ -14,6 +18,27 @@ pub type Problem =
   | bad_cell(Column, Text)
   // No line gives the value of a pop that returned one as good.
   | missing_value
+  | no_events
+
+// Returns the line that the answer names, if there is one.
+pub fn Answer.line(self) -> Int? {
+  match self {
+    :passed(_) => none
+    :failed(line, _) => line
+    :unreadable(line, _) => line
+  }
+}
+
+Answer is Shown {
+  fn text(self) -> Text {
+    match self {
+      :passed(summary) => "{Verdict<Hex>.passed(summary)}"
+      :failed(line, mismatch) => "FAILED: line {line}, {mismatch}"
+      :unreadable(some(line), problem) => "UNREADABLE: line {line}: {problem}"
+      :unreadable(none, problem) => "UNREADABLE: {problem}"
+    }
+  }
+}
 
 Problem is Shown {
   fn text(self) -> Text {
@@ -24,6 +49,7 @@ Problem is Shown {
       :wrong_cell_count(expected, found) => "expected {expected} cells, found {found}"
       :bad_cell(column, cell) => "{column.name} is {as_item(cell)}"
       :missing_value => "the pop's value is missing"
+      :no_events => "the capture has no events"
     }
   }
 }

@@ -5,7 +5,11 @@ pub module
 must be proved
 must only panic explicitly
 
+import ./answer
+import ./capture
+import ./columns
 import ./faults { find_fault }
+import ./hex
 import ./lemmas
 import ./model
 import ./rules {
@@ -23,6 +27,11 @@ pub type Verdict<T> = verdict.Verdict<T>
 pub type Summary = verdict.Summary
 pub type Mismatch<T> = verdict.Mismatch<T>
 pub type Fault<T> = verdict.Fault<T>
+pub type CaptureChecker = capture.CaptureChecker
+pub type Answer = answer.Answer
+pub type Problem = answer.Problem
+pub type Column = columns.Column
+pub type Hex = hex.Hex
 
 // Which opt-outs a replay has. Importers can't build one, so each opt-out has one marked function
 // as its only source, and to forbid that function is to forbid the opt-out.
@@ -74,6 +83,13 @@ pub fn replay<T: Key + Copy + Owned>(
   var board = Scoreboard<T>.new(capacity, mode)
   for event in events { board.observe(event) }
   board.verdict()
+}
+
+// Checks the whole text of a simulator's capture, whose form README.md gives.
+pub fn check_capture(capacity: Size, text: [u8], mode: Mode = strict) -> Answer {
+  var checker = CaptureChecker.new(capacity, mode)
+  checker.add_line(text)
+  checker.answer()
 }
 
 // A replay that's given one event at a time, for a trace that's too long to keep in memory.

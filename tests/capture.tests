@@ -1,0 +1,95 @@
+// Checks captures as an importer does. In these, H is the usual header and ` / ` ends a line.
+
+import fifoscore {
+  CaptureChecker, Hex, Mismatch, Mode, allow_cycle_repeats, check_capture, strict,
+  tolerate_underflow,
+}
+
+const usual_header = "cycle,push,push_data,pop,pop_data"
+
+// Returns the printed answer, which has to be the same however the lines end and are given.
+fn checked(capture: Str, capacity: Size = 2, mode: Mode = strict) -> Text {
+  lines = capture.replace("H", usual_header).split_text(" / ").map(line => Text(line))
+  answer = check_capture(capacity, lines.join("\n"), mode)
+  for ending in ["", "\n", "\r\n"] {
+    var checker = CaptureChecker.new(capacity, mode)
+    for line in lines { checker.add_line("{line}{ending}") }
+    expect checker.answer() == answer
+    expect check_capture(capacity, lines.join("\r\n") + ending, mode) == answer
+  }
+
+  "{answer}"
+}
+
+test "a capture passes with comments, spaces, other columns and junk in cells that aren't read" {
+  capture = "# run 7 / _time, pop, pop_data, cycle, push, push_data, refused, full / 5ns,0,xx,  10,1,0A,0,0 / 6ns,0,xx,  11,1,ff,0,0 / 7ns,0,zz,  12,1,03,1,1 / 8ns,1,a,  15,0,xx,x,1"
+  expect checked(capture) == "passed: 4 events, peak occupancy 2 at cycle 11, 1 left in the queue"
+}
+
+test "a mismatch names its line, and tells apart values of any width" {
+  expect checked(
+    "H / 1,1,10000000000000000AB,0,x / 2,1,00,0,x /  / 3,0,x,1,00000000000000000AB / junk"
+  )
+    == "FAILED: line 5, cycle 3 (event 2): a pop returned 0xab, which isn't the oldest value; the model held [0x10000000000000000ab, 0x0]"
+}
+
+test "a line that isn't understood makes the capture unreadable" {
+  expect checked("H / 1,1,00,0,xx / 2,0,xx,1,xx") == `UNREADABLE: line 3: pop_data is "xx"`
+  expect checked("H / 1,1,00,0,xx / 2,0,xx") == "UNREADABLE: line 3: expected 5 cells, found 3"
+  expect checked("pop,cycle,push,push_data,pop_data / z,-1,0,0,0")
+    == `UNREADABLE: line 2: cycle is "-1"`
+}
+
+test "a bad header makes the capture unreadable" {
+  expect checked("cycle,push,ful,push") == `UNREADABLE: line 1: unknown column "ful"`
+  expect checked("cycle,push,push,ful") == `UNREADABLE: line 1: repeated column "push"`
+  expect checked("pop_data,cycle,push") == `UNREADABLE: line 1: missing column "push_data"`
+}
+
+test "a capture with no events doesn't pass" {
+  expect checked(each("H", "", "# run 7", "H /  / # the end"))
+    == "UNREADABLE: the capture has no events"
+}
+
+test "an underflow's value isn't read, and it passes only if it's tolerated" {
+  capture = "H,underflow / 1,0,xx,1,xx,1"
+  expect checked(capture)
+    == "FAILED: line 2, cycle 1 (event 0): an empty queue was popped; the model held []"
+  expect checked(capture, mode: tolerate_underflow())
+    == "passed: 1 event, peak occupancy 0, 0 left in the queue, 1 underflow tolerated"
+}
+
+test "a line is read before it's checked, and the first problem stays the answer" {
+  expect checked("H,count / 1,0,x,1,07,x / 2,0,x,1,07,0") == `UNREADABLE: line 2: count is "x"`
+  expect checked("H / 1,0,x,1,07 / 2,x,x,x,x")
+    == "FAILED: line 2, cycle 1 (event 0): an empty queue returned 0x7 with no underflow flag; the model held []"
+}
+
+test "skipped lines are numbered, and a comment has to begin its line" {
+  expect checked("    / # a, b /  / H /    /  # c")
+    == "UNREADABLE: line 6: expected 5 cells, found 1"
+}
+
+test "a CR ends a line only before an LF" {
+  expect "{check_capture(2, "{usual_header}\n1,1,7,0,x\n2,0,x,1,7{each("\r", "\r\r\n")}")}"
+    == `UNREADABLE: line 3: pop_data is "7\x0d"`
+}
+
+test "bytes that aren't text may be in a comment, or a cell that isn't read" {
+  junk: List<u8> = [0xff, 0]
+  expect check_capture(2, concat(["#", junk, "\n{usual_header}\n1,1,7,0,", junk])) is :passed(_)
+}
+
+test "a program can tell the answers apart, and take their lines" {
+  passed = check_capture(2, "{usual_header}\n1,0,x,0,x")
+  expect passed is :passed(_) and passed.line() is none
+
+  failed = check_capture(0, "{usual_header}\n\n1,1,07,0,x")
+  fault = fifoscore.Fault<Hex>.overflow(try Hex.parse("7"))
+  expect failed == :failed(3, Mismatch { index: 0, cycle: 1, fault, contents: [] })
+  expect failed.line() == 3
+
+  unreadable = check_capture(2, "{usual_header}\n1,x,x,x,x")
+  expect unreadable == :unreadable(2, :bad_cell(:push, "x")) and unreadable.line() == 2
+  expect check_capture(2, "").line() is none
+}
