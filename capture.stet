@@ -1,14 +1,14 @@
 // Checks the text of a capture, a line at a time.
 
 import ./answer { Answer }
+import ./backlog { Backlog, Latency }
 import ./columns { Layout }
-import ./fifoscore { Mode, Scoreboard, strict }
-import ./hex { Hex }
-import ./row { Cells, Row }
+import ./fifoscore { Mode, strict }
+import ./row { Cells }
 
 // Checks a capture that's too long to keep in memory.
 pub type CaptureChecker {
-  board: Scoreboard<Hex>,
+  backlog: Backlog,
   line_count: Int = 0,
   // This is none until a line has named the columns.
   layout: Layout? = none,
@@ -16,8 +16,12 @@ pub type CaptureChecker {
   first_problem: Answer? = none,
 }
 
-pub fn CaptureChecker.new(capacity: Size, mode: Mode = strict) -> CaptureChecker {
-  CaptureChecker { board: Scoreboard<Hex>.new(capacity, mode) }
+pub fn CaptureChecker.new(
+  capacity: Size,
+  mode: Mode = strict,
+  latency: Latency = 0,
+) -> CaptureChecker {
+  CaptureChecker { backlog: Backlog.new(capacity, mode, latency) }
 }
 
 // Adds the next line, with or without its LF or CRLF. A text of several lines adds them all.
@@ -32,13 +36,7 @@ pub fn CaptureChecker.add_line(edit self, text: [u8]) {
 }
 
 // Returns the answer for a capture that ends here. More lines can be added afterward.
-pub fn CaptureChecker.answer(self) -> Answer {
-  if @first_problem is some(answer) { return answer }
-
-  // A mismatch would have been the first problem.
-  :passed(summary) = @board.verdict() else never
-  if summary.events == 0 { :unreadable(none, :no_events) } else { :passed(summary) }
-}
+pub fn CaptureChecker.answer(self) -> Answer { @first_problem else @backlog.answer_at_end() }
 
 fn CaptureChecker.take_line(edit self, line: [u8]) {
   if @first_problem is not none { return }
@@ -51,20 +49,10 @@ fn CaptureChecker.take_line(edit self, line: [u8]) {
       return
     }
 
-    cells = Cells.parse(layout, line)
-    var row = Row.read(cells)
-    if row.awaits_value { row.supply(cells.required(:pop_data)) }
-    @first_problem = judge(edit @board, @line_count, row)
+    @first_problem = @backlog.add(@line_count, Cells.parse(layout, line))
   } catch problem {
-    @first_problem = :unreadable(@line_count, problem)
+    @first_problem = @backlog.answer_at_break(@line_count, problem)
   }
-}
-
-// Replays a row that has all its values, and returns the answer if it's unreadable or wrong.
-fn judge(edit board: Scoreboard<Hex>, line: Int, row: Row) -> Answer? {
-  if row.problem is some(problem) { return :unreadable(line, problem) }
-  board.observe(row.event)
-  if board.verdict() is :failed(mismatch) { :failed(line, mismatch) } else { none }
 }
 
 pub fn out_of_lines() -> never { panic("a capture can't have more than 2^63 - 1 lines") }

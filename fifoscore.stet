@@ -6,6 +6,7 @@ must be proved
 must only panic explicitly
 
 import ./answer
+import ./backlog
 import ./capture
 import ./columns
 import ./faults { find_fault }
@@ -28,6 +29,7 @@ pub type Summary = verdict.Summary
 pub type Mismatch<T> = verdict.Mismatch<T>
 pub type Fault<T> = verdict.Fault<T>
 pub type CaptureChecker = capture.CaptureChecker
+pub type Latency = backlog.Latency
 pub type Answer = answer.Answer
 pub type Problem = answer.Problem
 pub type Column = columns.Column
@@ -86,8 +88,13 @@ pub fn replay<T: Key + Copy + Owned>(
 }
 
 // Checks the whole text of a simulator's capture, whose form README.md gives.
-pub fn check_capture(capacity: Size, text: [u8], mode: Mode = strict) -> Answer {
-  var checker = CaptureChecker.new(capacity, mode)
+pub fn check_capture(
+  capacity: Size,
+  text: [u8],
+  mode: Mode = strict,
+  latency: Latency = 0,
+) -> Answer {
+  var checker = CaptureChecker.new(capacity, mode, latency)
   checker.add_line(text)
   checker.answer()
 }

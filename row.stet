@@ -17,6 +17,7 @@ pub fn Cells.parse(layout: Layout, line: [u8]) -> Cells fails Problem {
 
 // What an event line says. A pop's value may be on a later line, so it's supplied separately.
 pub data Row {
+  line: Int,
   // It's only complete if the row awaits no value and has no problem.
   event: Event<Hex>,
   awaits_value: Bool = false,
@@ -24,8 +25,8 @@ pub data Row {
   problem: Problem? = none,
 }
 
-pub fn Row.read(cells: Cells) -> Row {
-  var row = Row { event: Event { cycle: cells.cycle } }
+pub fn Row.read(line: Int, cells: Cells) -> Row {
+  var row = Row { line, event: Event { cycle: cells.cycle } }
   row.fill(cells) catch problem { row.problem = problem }
   row
 }

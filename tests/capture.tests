@@ -8,14 +8,14 @@ import fifoscore {
 const usual_header = "cycle,push,push_data,pop,pop_data"
 
 // Returns the printed answer, which has to be the same however the lines end and are given.
-fn checked(capture: Str, capacity: Size = 2, mode: Mode = strict) -> Text {
+fn checked(capture: Str, capacity: Size = 2, mode: Mode = strict, latency: Size = 0) -> Text {
   lines = capture.replace("H", usual_header).split_text(" / ").map(line => Text(line))
-  answer = check_capture(capacity, lines.join("\n"), mode)
+  answer = check_capture(capacity, lines.join("\n"), mode, latency)
   for ending in ["", "\n", "\r\n"] {
-    var checker = CaptureChecker.new(capacity, mode)
+    var checker = CaptureChecker.new(capacity, mode, latency)
     for line in lines { checker.add_line("{line}{ending}") }
     expect checker.answer() == answer
-    expect check_capture(capacity, lines.join("\r\n") + ending, mode) == answer
+    expect check_capture(capacity, lines.join("\r\n") + ending, mode, latency) == answer
   }
 
   "{answer}"
@@ -53,9 +53,10 @@ test "a capture with no events doesn't pass" {
 
 test "an underflow's value isn't read, and it passes only if it's tolerated" {
   capture = "H,underflow / 1,0,xx,1,xx,1"
-  expect checked(capture)
+  latency = each(0, 1)
+  expect checked(capture, latency: latency)
     == "FAILED: line 2, cycle 1 (event 0): an empty queue was popped; the model held []"
-  expect checked(capture, mode: tolerate_underflow())
+  expect checked(capture, mode: tolerate_underflow(), latency: latency)
     == "passed: 1 event, peak occupancy 0, 0 left in the queue, 1 underflow tolerated"
 }
 
@@ -92,4 +93,83 @@ test "a program can tell the answers apart, and take their lines" {
   unreadable = check_capture(2, "{usual_header}\n1,x,x,x,x")
   expect unreadable == :unreadable(2, :bad_cell(:push, "x")) and unreadable.line() == 2
   expect check_capture(2, "").line() is none
+}
+
+const late_values = "H / 1,1,07,0,xx / 2,1,08,1,00 / 3,0,xx,1,07"
+
+test "with a latency, a pop's value comes from a later line" {
+  expect checked("{late_values} / 4,0,xx,0,08", latency: 1)
+    == "passed: 4 events, peak occupancy 1 at cycle 1, 0 left in the queue"
+  expect checked("{late_values} / 4,0,xx,0,08")
+    == "FAILED: line 3, cycle 2 (event 1): a pop returned 0x0, which isn't the oldest value; the model held [0x7]"
+}
+
+test "a value that's missing so far can still come" {
+  var checker = CaptureChecker.new(2, latency: 1)
+  for line in late_values.replace("H", usual_header).split_text(" / ") { checker.add_line(line) }
+  expect "{checker.answer()}" == "UNREADABLE: line 4: the pop's value is missing"
+  checker.add_line("4,0,xx,0,08")
+  expect "{checker.answer()}"
+    == "passed: 4 events, peak occupancy 1 at cycle 1, 0 left in the queue"
+}
+
+test "a value is missing if the capture ends, passes its cycle or breaks first" {
+  rest = each(
+    "# 4",
+    "5,0,xx,0,08",
+    "5,0,xx,0,08 / 4,0,xx,0,08",
+    "x,0,xx,0,08 / 4,0,xx,0,08",
+    "4,0,xx,0,08,0 / 4,0,xx,0,08",
+  )
+  expect checked("{late_values} / {rest}", latency: 1)
+    == "UNREADABLE: line 4: the pop's value is missing"
+}
+
+test "a bad value names its pop's line" {
+  expect checked("{late_values} / 4,0,xx,0,xx / 4,0,xx,0,08", latency: 1)
+    == `UNREADABLE: line 4: pop_data is "xx"`
+}
+
+test "a line gives its value even if it's unreadable itself" {
+  expect checked("{late_values} / 4,x,xx,0,08", latency: 1) == `UNREADABLE: line 5: push is "x"`
+}
+
+test "a pop is judged before the lines that come ahead of its value" {
+  start = "H,count / 1,1,07,0,xx,0 / 2,0,xx,1,xx,1 / 3,0,xx,0,xx,9"
+  expect checked("{start} / 4,0,xx,0,06,0", latency: 2)
+    == "FAILED: line 3, cycle 2 (event 1): a pop returned 0x6, which isn't the oldest value; the model held [0x7]"
+  expect checked("{start} / 4,0,xx,0,07,0", latency: 2)
+    == "FAILED: line 4, cycle 3 (event 2): the count was 9; the model held []"
+}
+
+test "a late value is read before the flags on its pop's line" {
+  start = "H,count / 1,1,07,0,xx,0 / 2,0,xx,1,xx,z"
+  expect checked(start, latency: 1) == "UNREADABLE: line 3: the pop's value is missing"
+  expect checked("{start} / 3,0,xx,0,xx,0", latency: 1) == `UNREADABLE: line 3: pop_data is "xx"`
+  expect checked("{start} / 3,0,xx,0,06,0", latency: 1) == `UNREADABLE: line 3: count is "z"`
+}
+
+test "a cycle may repeat before a value comes, but only with consent" {
+  capture = "H / 1,1,07,0,xx / 2,0,xx,1,xx / 2,1,08,0,xx / 3,0,xx,0,07"
+  expect checked(capture, capacity: 1, latency: 1)
+    == "FAILED: line 4, cycle 2 (event 2): the trace repeats this cycle; the model held []"
+  expect checked(capture, capacity: 1, mode: allow_cycle_repeats(), latency: 1)
+    == "passed: 4 events, peak occupancy 1 at cycle 1, 1 left in the queue, 1 cycle repeat allowed"
+}
+
+test "a pop whose cycle goes back has its value read first, even ahead of an earlier pop's" {
+  start = "H / 1,1,07,0,xx / 5,0,xx,1,xx / 2,0,xx,1,xx"
+  expect checked("{start} / 4,0,xx,0,00 / 7,0,xx,0,07", latency: 2)
+    == "FAILED: line 4, cycle 2 (event 2): the trace goes back from cycle 5; the model held []"
+  expect checked("{start} / 4,0,xx,0,zz / 7,0,xx,0,07", latency: 2)
+    == `UNREADABLE: line 4: pop_data is "zz"`
+  expect checked("{start} / 7,0,xx,0,07", latency: 2)
+    == "UNREADABLE: line 4: the pop's value is missing"
+}
+
+test "a cycle and a latency may each be as large as an Int" {
+  last = Int.max_value()
+  start = "{usual_header}\n0,1,7,0,x\n1,0,x,1,x\n"
+  expect check_capture(2, "{start}{last},0,x,0,7", latency: last - 1) is :passed(_)
+  expect check_capture(2, "{start}{last},0,x,0,7", latency: last) == :unreadable(3, :missing_value)
 }
