@@ -1,0 +1,249 @@
+// Compares a capture's answers with a plain version, which is written from the ticket's words. It
+// has the whole text, looks ahead for each value, and gives `replay` events that it builds by hand.
+
+import fifoscore {
+  CaptureChecker, Event, Mode, Model, Verdict, allow_cycle_repeats, check_capture, replay, strict,
+  tolerate_underflow,
+}
+
+const known = [
+  "cycle", "push", "refused", "push_data", "pop", "underflow", "pop_data", "empty", "full", "count",
+]
+
+type Unreadable { why: Text }
+
+// The tests' values are small, so they can be compared as Ints.
+data Number { value: Int }
+
+Number is Shown {
+  fn text(self) -> Text { "0x{@value.hex(1)}" }
+}
+
+// A line's cells, by the names of their columns.
+type Line = Map<Text, Text>
+
+fn cells_of(line: Str) -> List<Text> { line.split(',').map(cell => Text(cell.trim_chars(" "))) }
+
+fn check_names(names: [Text]) {
+  for at, name in names {
+    if name.starts_with("_") { continue }
+    if not known.has(name) { fail Unreadable { why: "unknown column \"{name}\"" } }
+    if names[..at].has(name) { fail Unreadable { why: "repeated column \"{name}\"" } }
+  }
+
+  for name in ["cycle", "push", "push_data", "pop", "pop_data"] {
+    if not names.has(name) { fail Unreadable { why: "missing column \"{name}\"" } }
+  }
+}
+
+fn by_name(names: [Text], text: Str) -> Line {
+  cells = cells_of(text)
+  if cells.size != names.size {
+    fail Unreadable { why: "expected {names.size} cells, found {cells.size}" }
+  }
+
+  Map.of_pairs(List.filled_by(names.size, at => (names[at], cells[at])))
+}
+
+fn number(line: Line, name: Str, radix: Int = 10) -> Int {
+  cell = line.get(name) else panic("there's no {name}")
+  cell.parse_digits(radix) else fail Unreadable { why: "{name} is \"{cell}\"" }
+}
+
+fn is_set(line: Line, name: Str) -> Bool {
+  cell = line.get(name) else return false
+  if cell != "0" and cell != "1" { fail Unreadable { why: "{name} is \"{cell}\"" } }
+  cell == "1"
+}
+
+fn line_in_cycle(names: [Text], later: [Text], due: Int) -> Line {
+  for text in later {
+    line = by_name(names, text) catch _ { break }
+    cycle = number(line, "cycle") catch _ { break }
+    if cycle == due { return line }
+    if cycle > due { break }
+  }
+
+  fail Unreadable { why: "the pop's value is missing" }
+}
+
+fn plain_event(names: [Text], text: Str, later: [Text], latency: Int) -> Event<Number> {
+  line = by_name(names, text)
+  var event = Event<Number> { cycle: number(line, "cycle") }
+  if is_set(line, "push") {
+    is_refused = is_set(line, "refused")
+    pushed = Number { value: number(line, "push_data", 16) }
+    event.push = if is_refused { :refused(pushed) } else { :accepted(pushed) }
+  }
+
+  if is_set(line, "pop") {
+    if is_set(line, "underflow") {
+      event.pop = :underflow(Number { value: -1 })
+    } else {
+      source = if latency == 0 { line } else { line_in_cycle(names, later, event.cycle + latency) }
+      event.pop = :returned(Number { value: number(source, "pop_data", 16) })
+    }
+  }
+
+  if line.has("empty") { event.empty = is_set(line, "empty") }
+  if line.has("full") { event.full = is_set(line, "full") }
+  if line.has("count") { event.count = number(line, "count") }
+  event
+}
+
+fn is_skipped(line: Str) -> Bool { line.is_blank() or line.starts_with("#") }
+
+fn plain_answer(capacity: Size, lines: [Text], mode: Mode, latency: Int) -> Text {
+  var header: List<Text>? = none, events = List<Event<Number>>()
+  for at, line in lines {
+    if is_skipped(line) { continue }
+    {
+      names = header else {
+        check_names(cells_of(line))
+        header = cells_of(line)
+        continue
+      }
+
+      later = lines[at + 1..].filter(each => not is_skipped(each))
+      events.push(plain_event(names, line, later, latency))
+    } catch e {
+      return "UNREADABLE: line {at + 1}: {e.why}"
+    }
+
+    if replay(capacity, events, mode) is :failed(mismatch) {
+      return "FAILED: line {at + 1}, {mismatch}"
+    }
+  }
+
+  if events.is_empty() { return "UNREADABLE: the capture has no events" }
+  "{replay(capacity, events, mode)}"
+}
+
+// Asks after every line, so an answer that changed the checker would show in a later one.
+fn expect_agreement(capacity: Size, lines: [Text], mode: Mode, latency: Size) {
+  var checker = CaptureChecker.new(capacity, mode, latency)
+  for at, line in lines {
+    checker.add_line(line)
+    expect "{checker.answer()}" == plain_answer(capacity, lines[..=at], mode, latency)
+    expect checker.answer() == check_capture(capacity, lines[..=at].join("\n"), mode, latency)
+  }
+}
+
+type Small = Int where 0 <= it <= 3
+data Stimulus { push: Small?, pop: Bool }
+type Stimuli = List<Stimulus> where it.size <= 12
+
+fn bit(is_on: Bool) -> Text {
+  if is_on { "1" } else { "0" }
+}
+
+// Returns the cells that a testbench would print for a correct queue, with the header first.
+fn captured(capacity: Size, stimuli: [Stimulus], latency: Size) -> List<List<Text>> {
+  var model = Model<Small>.new(capacity)
+  var events = stimuli.map(stimulus => model.drive(stimulus.push, stimulus.pop))
+  for _ in 0..=latency { events.push(model.drive()) }
+
+  var table: List<List<Text>> = [known.map(name => Text(name))]
+  for at, event in events {
+    table.push([
+      "{event.cycle + 2}",
+      bit(event.push is not none),
+      bit(event.push is some(:refused(_))),
+      if event.push is some(:accepted(value) | :refused(value)) {
+        (value + 9).hex(2)
+      } else {
+        "xx"
+      },
+      bit(event.pop is not none),
+      "0",
+      if events.get(at - latency)?.pop is some(:returned(value)) {
+        (value + 9).hex(1).upper_ascii()
+      } else {
+        "xx"
+      },
+      bit(event.empty == true),
+      bit(event.full == true),
+      "{event.count else 0}",
+    ])
+  }
+
+  table
+}
+
+fn mode_for(may_underflow: Bool, may_repeat: Bool) -> Mode {
+  tolerance = if may_underflow { tolerate_underflow() } else { strict }
+  if may_repeat { tolerance.plus(allow_cycle_repeats()) } else { tolerance }
+}
+
+test "a correct queue's capture passes, with the plain version's summary" (
+  capacity: Small,
+  stimuli: Stimuli,
+  latency: Small,
+) {
+  lines = captured(capacity, stimuli, latency).map(cells => cells.join(","))
+  expect check_capture(capacity, lines.join("\n"), strict, latency) is :passed(_)
+  expect_agreement(capacity, lines, strict, latency)
+}
+
+// Each but the first two is done to one line. The numbers of lines and columns wrap around.
+type Damage =
+  | drop_column(u8)
+  | swap_columns(u8, u8)
+  | write(u8, u8, u8)
+  | drop_line(u8)
+  | repeat_line(u8)
+  | swap_lines(u8, u8)
+  | insert_line(u8, u8)
+
+type Damages = List<Damage> where it.size <= 4
+
+const odd_cells = ["0", "1", "1", "2", "3", "5", " 1 ", "a", "xx", "", "0,0", "pop", "_"]
+const odd_lines = ["", "  ", "# 1,1", "junk"]
+
+fn damaged(take table: List<List<Text>>, damages: [Damage]) -> List<Text> {
+  for damage in damages {
+    height = table.size
+    width = table.first()?.size else break
+    match damage {
+      :drop_column(column) => for edit cells in table {
+        if cells.size > 1 { _ = cells.remove(column % cells.size) }
+      }
+      :swap_columns(a, b) => for edit cells in table { cells.swap(a % cells.size, b % cells.size) }
+      :write(line, column, cell) => {
+        edit cells = table[line % height]
+        cells[column % min(width, cells.size)] = odd_cells[cell % odd_cells.size]
+      }
+      :drop_line(line) => _ = table.remove(line % height)
+      :repeat_line(line) => table.insert(line % height, table[line % height])
+      :swap_lines(a, b) => table.swap(a % height, b % height)
+      :insert_line(line, text) => table.insert(line % height, [odd_lines[text % odd_lines.size]])
+    }
+  }
+
+  table.map(cells => cells.join(","))
+}
+
+test "a damaged capture gets the plain version's answer after every line" (
+  capacity: Small,
+  stimuli: Stimuli,
+  latency: Small,
+  damages: Damages,
+  may_underflow: Bool,
+  may_repeat: Bool,
+) {
+  lines = damaged(captured(capacity, stimuli, latency), damages)
+  expect_agreement(capacity, lines, mode_for(may_underflow, may_repeat), latency)
+}
+
+// Damage seldom makes several pops wait at once with their cycles out of order.
+test "pops that wait together get the plain version's answer, however their cycles run" {
+  latency = each(1, 2)
+  mode = each(strict, allow_cycle_repeats())
+  kinds = ["0,x,1,7", "0,x,0,8", "0,x,1,x"]
+  var lines: List<Text> = [
+    "cycle,push,push_data,pop,pop_data", "0,1,7,0,x", "1,1,8,0,x", "3,0,x,1,x",
+  ]
+  for _ in 0..3 { lines.push("{each(1..=5)},{kinds[each(0..3)]}") }
+  expect "{check_capture(2, lines.join("\n"), mode, latency)}"
+    == plain_answer(2, lines, mode, latency)
+}
