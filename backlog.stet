@@ -4,6 +4,7 @@ import ./answer { Answer, Problem }
 import ./fifoscore { Mode, Scoreboard }
 import ./hex { Hex }
 import ./row { Cells, Row }
+import ./rules { is_correct }
 
 // How many cycles after a pop its value appears.
 pub type Latency = Int where it >= 0
@@ -25,6 +26,10 @@ pub fn Backlog.new(capacity: Size, mode: Mode, latency: Latency) -> Backlog {
 
 // Adds an event line, and returns the answer if that settles it.
 pub fn Backlog.add(edit self, line: Int, cells: Cells) -> Answer? {
+  proved require @has_no_mismatch()
+
+  claim result is not none or @has_no_mismatch()
+
   if not @is_closed {
     @is_closed =
       @rows.last() is some(last) and not is_in_order(last.event.cycle, cells.cycle, @mode)
@@ -35,6 +40,8 @@ pub fn Backlog.add(edit self, line: Int, cells: Cells) -> Answer? {
   // as its cycle may have gone back.
   if edit @rows.last() is some(last) { offer(edit last, cells, @latency) }
   while edit @rows.first() is some(first) {
+    invariant @has_no_mismatch()
+
     offer(edit first, cells, @latency)
     if first.awaits_value { break }
     if judge(edit @board, first) is some(answer) { return answer }
@@ -55,12 +62,16 @@ pub fn Backlog.answer_at_break(self, line: Int, problem: Problem) -> Answer {
 
 // Returns the answer if the capture ends here.
 pub fn Backlog.answer_at_end(self) -> Answer {
+  proved require @has_no_mismatch()
+
   if @rows.first() is some(first) { return :unreadable(first.line, :missing_value) }
 
   // A mismatch would have settled the answer already.
   :passed(summary) = @board.verdict() else never
   if summary.events == 0 { :unreadable(none, :no_events) } else { :passed(summary) }
 }
+
+pub spec fn Backlog.has_no_mismatch(self) -> Bool { is_correct(@board.design(), @board.observed) }
 
 fn is_in_order(before: Int, cycle: Int, mode: Mode) -> Bool {
   before < cycle or (before == cycle and mode.allows_cycle_repeats)
@@ -69,10 +80,10 @@ fn is_in_order(before: Int, cycle: Int, mode: Mode) -> Bool {
 // Shows a row its own line or a later one, which may have its value or be too late for it.
 fn offer(edit row: Row, cells: Cells, latency: Latency) {
   if not row.awaits_value { return }
-  delay = cells.cycle - row.event.cycle
-  if delay == latency {
+  pop_cycle = cells.cycle - latency
+  if pop_cycle == row.event.cycle {
     row.supply(cells.required(:pop_data))
-  } else if delay > latency {
+  } else if pop_cycle > row.event.cycle {
     row.supply(none)
   }
 }

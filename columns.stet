@@ -18,6 +18,9 @@ pub table Column | is_required: Bool {
 
 // How many cells a capture's lines have, and which of them holds each column.
 pub type Layout { pub readonly width: Size, positions: [Size?; 10] }
+  claim every column: Column {
+    if @positions[Int(column)] is some(at) { at < @width } else { not column.is_required }
+  }
 
 // Reads the line that names the columns.
 pub fn Layout.parse(header: [u8]) -> Layout fails Problem {

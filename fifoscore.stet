@@ -94,6 +94,9 @@ pub fn check_capture(
   mode: Mode = strict,
   latency: Latency = 0,
 ) -> Answer {
+  claim never panics except [model.out_of_cycles, capture.out_of_lines]
+  claim terminates
+
   var checker = CaptureChecker.new(capacity, mode, latency)
   checker.add_line(text)
   checker.answer()
@@ -210,7 +213,7 @@ fn advance<T: Key + Copy + Owned>(
 }
 
 // What the scoreboard judges its events against.
-spec fn Scoreboard.design(self) -> Design { @mode.design(@queue.capacity) }
+internal spec fn Scoreboard.design(self) -> Design { @mode.design(@queue.capacity) }
 
 internal spec fn Mode.design(self, capacity: Int) -> Design {
   Design { capacity, may_underflow: @tolerates_underflow, may_repeat_cycle: @allows_cycle_repeats }

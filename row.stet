@@ -7,6 +7,7 @@ import ./trace { Event }
 
 // An event line that has the right number of cells, and a good cycle.
 pub type Cells { layout: read Layout, all: List<[u8]>, pub readonly cycle: Int }
+  claim @all.size == @layout.width and @cycle >= 0
 
 pub fn Cells.parse(layout: Layout, line: [u8]) -> Cells fails Problem {
   all = split_cells(line)
@@ -69,7 +70,11 @@ fn Row.fill(edit self, cells: Cells) fails Problem {
 // Returns none if the capture has no such column.
 fn Cells.get(self, column: Column) -> [u8]? { @all[try @layout.position(column)] }
 
-pub fn Cells.required(self, column: Column) -> [u8] { @get(column) else never }
+pub fn Cells.required(self, column: Column) -> [u8] {
+  proved require column.is_required
+
+  @get(column) else never
+}
 
 fn Cells.bit(self, column: Column) -> Bool? fails Problem {
   match try @get(column) {
