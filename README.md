@@ -27,8 +27,10 @@ fn main() -> u8 {
 | `replay(capacity, events)` | Returns `:passed(summary)` or `:failed(mismatch)`. verdict.stet describes their fields. |
 | `Scoreboard<T>.new(capacity)`, `observe(event)`, `verdict()` | The same, one event at a time. It keeps the queue's contents, and not the trace. |
 | `Model<T>.new(capacity)`, `drive(push: value, pop: true)` | Runs a correct queue for one cycle, and returns the event. It holds back a pop while it's empty. |
+| `check_capture(capacity, text)` | Checks the text that a testbench printed (see Captures). |
+| `CaptureChecker.new(capacity)`, `add_line(line)`, `answer()` | The same, one line at a time. |
 
-demo/main.stet uses them all. Build it with `stet build demo/main.stet -o tmp/demo`.
+demo/main.stet uses the first three. Build it with `stet build demo/main.stet -o tmp/demo`.
 
 ## Traces
 An `Event<T>` is one clock edge. T is the type of the queue's values: an integer, or for a wide bus a Text, a `data` record or an array such as `[u64; 8]`. Optionals, and lists and arrays of u8, are checked too. Stet doesn't print those bare, so to print their verdicts, put them in a record such as `data Packet { bytes: List<u8> }`. Only `cycle` is required.
@@ -44,8 +46,73 @@ The queue starts empty, so start a new replay after a reset. A push and a pop in
 
 **If your monitor logs pushes and pops on separate lines, join each edge's lines into one event.** Otherwise the replay fails with "the trace repeats this cycle". Don't consent to repeated cycles just to get past that: a pop that comes first would then hide a push on a full queue, and a push that comes first would hide a pop on an empty one.
 
+## Captures
+A capture is the text that a testbench prints, with the queue's signals just before each edge. This program checks one on standard input:
+
+```stet
+import io
+import hw/fifoscore { CaptureChecker }
+
+fn main() -> u8 {
+  var checker = CaptureChecker.new(capacity: 2, latency: 1)
+  io.each_stdin_line(line => checker.add_line(line))
+
+  answer = checker.answer()
+  Console.print("{answer}")
+  match answer {
+    :passed(_) => 0
+    :failed(_, _) => 1
+    :unreadable(_, _) => 2
+  }
+}
+```
+
+    # run 7
+    cycle, push, push_data, pop, pop_data
+        1,    1,        07,   0,       xx
+        2,    0,        xx,   1,       xx
+        3,    0,        xx,   0,       06
+
+For that capture, it prints:
+
+    FAILED: line 4, cycle 2 (event 1): a pop returned 0x6, which isn't the oldest value; the model held [0x7]
+
+If you have the whole text, call `check_capture(capacity, text)`. Both calls take text or bytes, and optionally a `mode` (see Opt-outs) and then a `latency`. `add_line` takes a whole line, with or without its LF or CRLF. You can ask for `answer()` at any point, which gives that of the text so far and changes nothing.
+
+**Form.** Lines end in LF or CRLF, though the last needn't, and all are numbered from 1. Blank lines and lines that begin with `#` are skipped. Commas separate cells, and spaces around a cell are ignored. The first other line names the columns, in any order, and each later one is an event.
+
+| Column | Holds | Read when |
+|-|-|-|
+| `cycle`, required | decimal | always |
+| `push`, required | 0 or 1 | always |
+| `refused` | 0 or 1 | `push` is 1 |
+| `push_data`, required | hex | `push` is 1 |
+| `pop`, required | 0 or 1 | always |
+| `underflow` | 0 or 1 | `pop` is 1 |
+| `pop_data`, required | hex | `pop` is 1 and `underflow` isn't |
+| `empty`, `full` | 0 or 1 | always |
+| `count` | decimal | always |
+
+An absent `refused` or `underflow` means 0, and an absent `empty`, `full` or `count` isn't checked. Columns whose names begin with `_` are ignored, and a cell that isn't read may hold anything. Decimal is digits alone, up to 2^63 - 1. Hex is 0-9 and a-f in either case, unprefixed, of any width. A value is a `Hex`, which compares as a number and prints as `0xab` or `0x0`. `Hex.parse(digits)` makes one.
+
+**Read latency** is 0 by default. With a latency of N above 0, a pop's `pop_data` comes from the first later line whose cycle is exactly N greater. All else comes from the pop's own line, which any problem with that value names. The value is missing if the capture first ends, passes that cycle, or has a line with a bad `cycle` or the wrong number of cells. So print that cycle's line even if it's idle.
+
+**Answers.** Lines are judged in order, each read before it's checked, and the first problem is the answer. `answer.line()` gives the line that it names, if any.
+
+| Answer | Prints as |
+|-|-|
+| `:passed(summary)` | a replay's pass |
+| `:failed(line, mismatch)` | a replay's failure, with `line 5, ` before its cycle |
+| `:unreadable(line, problem)` | `UNREADABLE: line 5: ` and one of the problems below |
+
+- `unknown column "ful"` or `repeated column "pop"`, for the leftmost such name, or else `missing column "pop"`, for the first in the table's order
+- `expected 5 cells, found 3`, or else `pop_data is "xx"` or `the pop's value is missing`, for the first bad cell in the table's order
+- `the capture has no events`, which has no line. A simulation that died doesn't pass.
+
+**Memory.** A checker keeps the queue's contents, and no text. While a pop waits for its value, it also keeps the events of those few cycles, however many a repeated cycle has if you've consented to those.
+
 ## Opt-outs
-A replay is strict by default, so any pop on an empty queue fails, and so does a repeated cycle. Each rule has its own opt-out, which you pass as the last argument of `replay` or `Scoreboard.new`.
+A replay is strict by default, so any pop on an empty queue fails, and so does a repeated cycle. Each rule has its own opt-out, which you pass as the `mode` of `replay`, `Scoreboard.new`, `check_capture` or `CaptureChecker.new`.
 
 | Mode | When to use it | What it counts in the summary |
 |-|-|-|

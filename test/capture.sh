@@ -1,0 +1,62 @@
+#!/bin/sh
+# Builds README.md's program that checks a capture on standard input, and gives it the README's own
+# capture and some of ten million lines.
+set -e
+
+package=$PWD
+suite=$(mktemp -d)
+trap 'rm -rf "$suite"' EXIT
+cd "$suite"
+mkdir src
+grep '^stet ' "$package/package.stet" > package.stet
+stet add "$package" hw/fifoscore > added.txt 2>&1 || { cat added.txt; exit 1; }
+
+sed -n '/^## Captures/,/^\*\*Form/p' "$package/README.md" > section.md
+sed -n '/^```stet/,/^```$/p' section.md | grep -v '^```' > readme.stet
+
+# Builds that program, with some edits for sed.
+build() {
+  sed "$1" readme.stet > src/main.stet
+  stet build
+}
+
+# Takes an exit code and a printed answer, and the capture on standard input.
+expect_answer() {
+  output=$(tmp/main) && code=0 || code=$?
+  [ "$code: $output" = "$1: $2" ] || { echo "expected '$1: $2', but got '$code: $output'"; exit 1; }
+}
+
+# Prints ten million events of a queue that fills to a depth and stays there, given that and its
+# latency. Its values have 72 bits.
+long_capture() {
+  awk -v depth="$1" -v latency="$2" 'BEGIN {
+    print "cycle,push,push_data,pop,pop_data,count"
+    for (cycle = 0; cycle < 10000000; cycle++) {
+      pop = cycle >= depth && cycle < 10000000 - latency
+      push = cycle < 10000000 - latency
+      shown = cycle - latency - depth
+      printf "%d,%d,FF%016X,%d,%s,%d\n", cycle, push, cycle, pop,
+        shown < 0 ? "xx" : sprintf("0ff%016x", shown), cycle < depth ? cycle : depth
+    }
+  }'
+}
+
+build ''
+sed -n '/^    # run/,/^$/s/^    //p' section.md |
+  expect_answer 1 "$(sed -n 's/^    FAILED/FAILED/p' section.md)"
+expect_answer 2 'UNREADABLE: the capture has no events' < /dev/null
+long_capture 1 1 |
+  expect_answer 0 'passed: 10,000,000 events, peak occupancy 1 at cycle 0, 1 left in the queue'
+
+# The cycle counter sticks while a pop waits for its value, which comes on the last line.
+{
+  printf 'cycle,push,push_data,pop,pop_data\n1,1,7,0,x\n2,0,x,1,x\n'
+  yes 2,0,x,0,x | head -n 10000000
+  echo 3,0,x,0,7
+} | expect_answer 1 'FAILED: line 4, cycle 2 (event 2): the trace repeats this cycle; the model held []'
+
+# The whole text at once. With a deep queue and a long latency, a slow search would show.
+build 's/var checker = .*/text = io.read_stdin()/; /each_stdin_line/d; s/ { CaptureChecker }//
+  s/checker.answer()/fifoscore.check_capture(100_001, text, latency: 100_000)/'
+long_capture 100000 100000 | expect_answer 0 \
+  'passed: 10,000,000 events, peak occupancy 100000 at cycle 99999, 100000 left in the queue'
