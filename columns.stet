@@ -1,6 +1,7 @@
 // The columns of a capture, and the line that names them.
 
 import ./answer { Problem }
+import ./capture_rules { cells_of, has_good_names, is_good_header, is_header_problem, is_missing }
 
 // Of several missing columns or bad cells, the first in this order is reported.
 pub table Column | is_required: Bool {
@@ -17,16 +18,28 @@ pub table Column | is_required: Bool {
 }
 
 // How many cells a capture's lines have, and which of them holds each column.
-pub type Layout { pub readonly width: Size, positions: [Size?; 10] }
-  claim every column: Column {
-    if @positions[Int(column)] is some(at) { at < @width } else { not column.is_required }
-  }
+pub type Layout {
+  pub readonly width: Size,
+  positions: [Size?; 10],
+  // The header's cells. Only proofs have this.
+  pub readonly names: ProofOnly<List<List<u8>>>,
+}
+  claim is_good_header(@names) and @width == @names.size
+  claim every column: Column { @positions[Int(column)] == @names.find(column.name.bytes) }
 
 // Reads the line that names the columns.
 pub fn Layout.parse(header: [u8]) -> Layout fails Problem {
+  claim if succeeds { result.names == cells_of(header) }
+  claim if fails problem { is_header_problem(problem, cells_of(header)) }
+
   names = split_cells(header)
   var positions: [Size?; 10] = [none; 10]
   for at, name in names {
+    invariant has_good_names(names, at)
+    invariant every column: Column {
+      positions[Int(column)] == names[..at].find(column.name.bytes)
+    }
+
     if name.starts_with("_") { continue }
     column = column_named(name) else fail :unknown_column(name.utf8_lossy())
     if positions[Int(column)] is not none { fail :repeated_column(column) }
@@ -37,13 +50,19 @@ pub fn Layout.parse(header: [u8]) -> Layout fails Problem {
     if column.is_required and positions[Int(column)] is none { fail :missing_column(column) }
   }
 
-  Layout { width: names.size, positions }
+  Layout { width: names.size, positions, names: proof_only(cells_of(header)) }
 }
 
 pub fn Layout.position(self, column: Column) -> Size? { @positions[Int(column)] }
 
-pub fn split_cells(line: [u8]) -> List<[u8]> { line.split(',').map(cell => cell.trim_chars(" ")) }
+pub fn split_cells(line: [u8]) -> List<[u8]> {
+  claim result == cells_of(line)
+
+  line.split(',').map(cell => cell.trim_chars(" "))
+}
 
 fn column_named(name: [u8]) -> Column? {
+  claim every column: Column { (result == column) == (name == column.name.bytes) }
+
   Column.all.first_where(column => column.name.bytes == name)
 }
