@@ -25,7 +25,7 @@ pub fn Backlog.new(capacity: Size, mode: Mode, latency: Latency) -> Backlog {
 }
 
 // Adds an event line, and returns the answer if that settles it.
-pub fn Backlog.add(edit self, line: Int, cells: Cells) -> Answer? {
+pub fn Backlog.add(edit self, cells: Cells) -> Answer? {
   proved require @has_no_mismatch()
 
   claim result is not none or @has_no_mismatch()
@@ -33,7 +33,7 @@ pub fn Backlog.add(edit self, line: Int, cells: Cells) -> Answer? {
   if not @is_closed {
     @is_closed =
       @rows.last() is some(last) and not is_in_order(last.event.cycle, cells.cycle, @mode)
-    @rows.push_back(Row.read(line, cells))
+    @rows.push_back(Row.read(cells))
   }
 
   // Values come due from the front, since the cycles are in order. The last row is the exception,

@@ -50,7 +50,7 @@ fn CaptureChecker.take_line(edit self, line: [u8]) {
       return
     }
 
-    @first_problem = @backlog.add(@line_count, Cells.parse(layout, line))
+    @first_problem = @backlog.add(Cells.parse(layout, @line_count, line))
   } catch problem {
     @first_problem = @backlog.answer_at_break(@line_count, problem)
   }

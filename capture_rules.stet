@@ -4,6 +4,8 @@
 
 import ./answer { Problem }
 import ./columns { Column }
+import ./hex { Hex, is_hex }
+import ./trace { Event }
 
 pub spec fn cells_of(line: [u8]) -> [[u8]] {
   opaque
@@ -52,4 +54,120 @@ pub spec fn is_header_problem(problem: Problem, names: [[u8]]) -> Bool {
       and every other: Column { Int(other) >= Int(column) or not is_missing(names, other) }
     else => false
   }
+}
+
+// An event line, under a header with these names.
+pub spec data Line { number: Int, names: [[u8]], cells: [[u8]] }
+
+// This is none if the capture has no such column.
+pub spec fn cell_in(line: Line, column: Column) -> [u8]? {
+  opaque
+
+  line.cells.get(try line.names.find(column.name.bytes))
+}
+
+spec fn is_one(line: Line, column: Column) -> Bool {
+  cell_in(line, column) is some(cell) and cell == ['1']
+}
+
+pub spec fn is_read(line: Line, column: Column) -> Bool {
+  match column {
+    :refused | :push_data => is_one(line, :push)
+    :underflow => is_one(line, :pop)
+    :pop_data => is_one(line, :pop) and not is_one(line, :underflow)
+    :cycle | :push | :pop | :empty | :full | :count => true
+  }
+}
+
+pub spec fn may_hold(column: Column, cell: [u8]) -> Bool {
+  match column {
+    :cycle | :count => cell.parse_digits(10) is not none
+    :push_data | :pop_data => is_hex(cell)
+    :push | :refused | :pop | :underflow | :empty | :full => cell == ['0'] or cell == ['1']
+  }
+}
+
+// In what follows, `popped` is the cell that the line's pop takes its value from, if there is one.
+spec fn cell_for(line: Line, popped: [u8]?, column: Column) -> [u8]? {
+  if column == :pop_data { popped } else { cell_in(line, column) }
+}
+
+spec fn is_good_cell(line: Line, popped: [u8]?, column: Column) -> Bool {
+  cell = cell_for(line, popped, column) else return column != :pop_data or not is_read(line, column)
+  not is_read(line, column) or may_hold(column, cell)
+}
+
+// Whether the line has the right number of cells, and those of the table's first few columns are
+// good.
+pub spec fn is_good_up_to(line: Line, popped: [u8]?, count: Int) -> Bool {
+  line.cells.size == line.names.size
+    and every column: Column { Int(column) >= count or is_good_cell(line, popped, column) }
+}
+
+pub spec fn is_understood(line: Line, popped: [u8]?) -> Bool { is_good_up_to(line, popped, 10) }
+
+// Whether the line really has this problem, and none that comes before it.
+pub spec fn is_line_problem(problem: Problem, line: Line, popped: [u8]?) -> Bool {
+  match problem {
+    :wrong_cell_count(expected, found) =>
+      expected == line.names.size and found == line.cells.size and found != expected
+    :bad_cell(column, shown) => is_good_up_to(line, popped, Int(column))
+      and not is_good_cell(line, popped, column)
+      and cell_for(line, popped, column) is some(cell)
+      and shown.bytes == cell.utf8_lossy()
+    :missing_value => needs_value(line) and popped is none
+    else => false
+  }
+}
+
+// Whether the line pops a value as good, and has no problem that comes before that value.
+pub spec fn needs_value(line: Line) -> Bool {
+  is_read(line, :pop_data) and is_good_up_to(line, none, Int(Column.pop_data))
+}
+
+// This is none if the line has a bad cycle or the wrong number of cells.
+pub spec fn cycle_of(line: Line) -> Int? {
+  if line.cells.size != line.names.size { return none }
+  (try cell_in(line, :cycle)).parse_digits(10)
+}
+
+spec fn spells(cell: [u8]?, value: Hex) -> Bool {
+  cell is some(digits) and value.number() == value_of_digits(digits, 16)
+}
+
+spec fn is_flag(line: Line, column: Column, flag: Bool?) -> Bool {
+  if cell_in(line, column) is none { flag is none } else { flag == is_one(line, column) }
+}
+
+// Whether this is the event that one would build by hand from a line that's understood. Only an
+// underflow's stale value is left open, which no verdict depends on.
+pub spec fn shows(line: Line, popped: [u8]?, event: Event<Hex>) -> Bool {
+  pushed = cell_in(line, :push_data)
+  push_matches = match event.push {
+    none => not is_one(line, :push)
+    some(:accepted(value)) =>
+      is_one(line, :push) and not is_one(line, :refused) and spells(pushed, value)
+    some(:refused(value)) =>
+      is_one(line, :push) and is_one(line, :refused) and spells(pushed, value)
+  }
+
+  pop_matches = match event.pop {
+    none => not is_one(line, :pop)
+    some(:returned(value)) =>
+      is_one(line, :pop) and not is_one(line, :underflow) and spells(popped, value)
+    some(:underflow(_)) => is_one(line, :pop) and is_one(line, :underflow)
+  }
+
+  count_matches = match cell_in(line, :count) {
+    none => event.count is none
+    some(cell) => event.count is some(count) and count == value_of_digits(cell, 10)
+  }
+
+  cycle_of(line) is some(cycle)
+    and cycle == event.cycle
+    and push_matches
+    and pop_matches
+    and is_flag(line, :empty, event.empty)
+    and is_flag(line, :full, event.full)
+    and count_matches
 }

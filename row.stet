@@ -1,40 +1,82 @@
 // Reads one event line of a capture.
 
 import ./answer { Problem }
+import ./capture_rules {
+  Line, cell_in, cells_of, cycle_of, is_line_problem, is_understood, needs_value, shows,
+}
 import ./columns { Column, Layout, split_cells }
 import ./hex { Hex }
 import ./trace { Event }
 
 // An event line that has the right number of cells, and a good cycle.
-pub type Cells { layout: read Layout, all: List<[u8]>, pub readonly cycle: Int }
+pub type Cells {
+  layout: read Layout,
+  all: List<[u8]>,
+  pub readonly line: Int,
+  pub readonly cycle: Int,
+}
   claim @all.size == @layout.width and @cycle >= 0
+  claim cycle_of(@source()) is some(cycle) and cycle == @cycle
 
-pub fn Cells.parse(layout: Layout, line: [u8]) -> Cells fails Problem {
-  all = split_cells(line)
+pub fn Cells.parse(layout: Layout, line: Int, text: [u8]) -> Cells fails Problem {
+  spec source = Line { number: line, names: layout.names, cells: cells_of(text) }
+
+  claim if succeeds { result.source() == source }
+  claim if fails problem {
+    cycle_of(source) is none and is_line_problem(problem, source, none)
+  }
+
+  all = split_cells(text)
   if all.size != layout.width { fail :wrong_cell_count(layout.width, all.size) }
   cycle = decimal(:cycle, all[layout.position(:cycle) else never])
-  Cells { layout, all, cycle }
+  Cells { layout, all, line, cycle }
 }
+
+pub spec fn Cells.source(self) -> Line { Line { number: @line, names: @layout.names, cells: @all } }
 
 // What an event line says. A pop's value may be on a later line, so it's supplied separately.
-pub data Row {
-  line: Int,
+pub type Row {
+  pub readonly line: Int,
   // It's only complete if the row awaits no value and has no problem.
-  event: Event<Hex>,
-  awaits_value: Bool = false,
+  pub readonly event: Event<Hex>,
+  pub readonly awaits_value: Bool,
   // The first bad cell so far. While a value is awaited, that can only be one after `pop_data`.
-  problem: Problem? = none,
+  pub readonly problem: Problem?,
+  // The line that it was read from, and the cell that it was supplied. Only proofs have these.
+  pub readonly source: ProofOnly<Line>,
+  pub readonly popped: ProofOnly<List<u8>?> = proof_only(none),
+}
+  claim @line == @source.number and cycle_of(@source) is some(cycle) and cycle == @event.cycle
+  // A row that awaits its value is as it would be if that were 0.
+  claim if @awaits_value {
+    needs_value(@source) and @popped is none and says(@source, ['0'], @event, @problem)
+  } else {
+    says(@source, @popped, @event, @problem)
+  }
+
+pub spec fn says(line: Line, popped: [u8]?, event: Event<Hex>, problem: Problem?) -> Bool {
+  found = problem else return is_understood(line, popped) and shows(line, popped, event)
+  is_line_problem(found, line, popped)
 }
 
-pub fn Row.read(line: Int, cells: Cells) -> Row {
-  var row = Row { line, event: Event { cycle: cells.cycle } }
-  row.fill(cells) catch problem { row.problem = problem }
-  row
+pub fn Row.read(cells: Cells) -> Row {
+  claim result.source == cells.source() and result.popped is none
+  claim result.awaits_value == needs_value(cells.source())
+
+  var event = Event<Hex> { cycle: cells.cycle }, problem: Problem? = none
+  fill(edit event, cells) catch first { problem = first }
+  awaits_value = event.pop is some(:returned(_))
+  Row { line: cells.line, event, awaits_value, problem, source: proof_only(cells.source()) }
 }
 
 // Gives the pop its `pop_data` cell, or none if that's missing.
 pub fn Row.supply(edit self, pop_data: [u8]?) {
+  proved require @awaits_value
+
+  claim not @awaits_value and @source == old @source and @popped == pop_data
+
   @awaits_value = false
+  @popped = proof_only(pop_data)
   @event.pop = :returned(popped_value(pop_data)) catch problem {
     @problem = problem
     return
@@ -46,32 +88,36 @@ fn popped_value(pop_data: [u8]?) -> Hex fails Problem {
 }
 
 // Reads the cells in the order of their columns, as far as the first bad one.
-fn Row.fill(edit self, cells: Cells) fails Problem {
+fn fill(edit event: Event<Hex>, cells: Cells) fails Problem {
   if cells.bit(:push) == true {
     is_refused = cells.bit(:refused) == true
     pushed = value(:push_data, cells.required(:push_data))
-    @event.push = if is_refused { :refused(pushed) } else { :accepted(pushed) }
+    event.push = if is_refused { :refused(pushed) } else { :accepted(pushed) }
   }
 
+  // A stale value is never read, and a good one is supplied later.
   if cells.bit(:pop) == true {
-    // A stale value is neither read nor checked, so any number can stand for it.
-    if cells.bit(:underflow) == true {
-      @event.pop = :underflow(hex.zero)
-    } else {
-      @awaits_value = true
-    }
+    is_stale = cells.bit(:underflow) == true
+    event.pop = if is_stale { :underflow(hex.zero) } else { :returned(hex.zero) }
   }
 
-  @event.empty = cells.bit(:empty)
-  @event.full = cells.bit(:full)
-  if cells.get(:count) is some(cell) { @event.count = decimal(:count, cell) }
+  event.empty = cells.bit(:empty)
+  event.full = cells.bit(:full)
+  if cells.get(:count) is some(cell) { event.count = decimal(:count, cell) }
 }
 
 // Returns none if the capture has no such column.
-fn Cells.get(self, column: Column) -> [u8]? { @all[try @layout.position(column)] }
+fn Cells.get(self, column: Column) -> [u8]? {
+  claim result == cell_in(@source(), column)
+  claim result is not none or not column.is_required
+
+  @all[try @layout.position(column)]
+}
 
 pub fn Cells.required(self, column: Column) -> [u8] {
   proved require column.is_required
+
+  claim result == cell_in(@source(), column)
 
   @get(column) else never
 }

@@ -3,8 +3,8 @@ const every_column = "cycle,push,refused,push_data,pop,underflow,pop_data,empty,
 // Reads a line whose pop, if it has one, takes the line's own value.
 fn event_on(line: Str, header: Str = every_column) -> Event<Hex> {
   layout = Layout.parse(header)
-  cells = Cells.parse(layout, line)
-  var row = Row.read(2, cells)
+  cells = Cells.parse(layout, 2, line)
+  var row = Row.read(cells)
   if row.awaits_value { row.supply(cells.required(:pop_data)) }
   if row.problem is some(problem) { fail problem }
   row.event
@@ -75,7 +75,7 @@ test "the wrong number of cells comes before any bad one" {
 
 test "a missing value comes before a bad flag" {
   layout = Layout.parse(every_column)
-  var row = Row.read(2, Cells.parse(layout, "7,0,0,0,1,0,a,x,0,0"))
+  var row = Row.read(Cells.parse(layout, 2, "7,0,0,0,1,0,a,x,0,0"))
   row.supply(none)
   expect row.problem == :missing_value
 }
