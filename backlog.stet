@@ -1,51 +1,72 @@
 // Gives each pop its value from a later line, and replays the lines in order as they're completed.
 
+part proofs/backlog
+
 import ./answer { Answer, Problem }
+import ./capture_rules {
+  Line, answers_lines, cycle_of, ends_wait, is_line_problem, needs_value, popped_at, reads_as,
+}
 import ./fifoscore { Mode, Scoreboard }
 import ./hex { Hex }
 import ./row { Cells, Row }
-import ./rules { is_correct }
+import ./rules { Design, is_correct }
+import ./trace { Event }
 
 // How many cycles after a pop its value appears.
 pub type Latency = Int where it >= 0
 
 pub type Backlog {
   mode: Mode,
-  latency: Latency,
+  pub readonly latency: Latency,
   board: Scoreboard<Hex>,
   // The event lines that haven't been replayed. The first awaits its value, and holds up the rest.
   rows: Deque<Row>,
   // Whether the last of those rows has a cycle that the scoreboard will refuse. No later line can
   // then be the first problem, so none is kept, and a stuck cycle counter can't fill the memory.
   is_closed: Bool = false,
+  // Every event line that it has been given. Only proofs have this.
+  pub readonly lines: ProofOnly<List<Line>> = proof_only([]),
 }
+  claim @design().may_repeat_cycle == @mode.allows_cycle_repeats
+
+pub spec fn Backlog.design(self) -> Design { @board.design() }
+
+pub spec fn Backlog.events(self) -> [Event<Hex>] { @board.observed }
 
 pub fn Backlog.new(capacity: Size, mode: Mode, latency: Latency) -> Backlog {
+  claim result.is_unsettled() and result.lines.size == 0
+  claim result.design() == mode.design(capacity) and result.latency == latency
+
   Backlog { mode, latency, board: Scoreboard<Hex>.new(capacity, mode), rows: Deque() }
 }
 
 // Adds an event line, and returns the answer if that settles it.
 pub fn Backlog.add(edit self, cells: Cells) -> Answer? {
-  proved require @has_no_mismatch()
+  proved require @is_unsettled()
 
-  claim result is not none or @has_no_mismatch()
-
-  if not @is_closed {
-    @is_closed =
-      @rows.last() is some(last) and not is_in_order(last.event.cycle, cells.cycle, @mode)
-    @rows.push_back(Row.read(cells))
+  claim @lines == old @lines + [cells.source()]
+  claim @design() == (old self).design() and @latency == old @latency
+  claim if result is some(answer) {
+    is_final(answer, @design(), @latency, @lines, @events())
+  } else {
+    @is_unsettled()
   }
+
+  @keep(cells)
 
   // Values come due from the front, since the cycles are in order. The last row is the exception,
   // as its cycle may have gone back.
-  if edit @rows.last() is some(last) { offer(edit last, cells, @latency) }
-  while edit @rows.first() is some(first) {
-    invariant @has_no_mismatch()
+  @offer(@rows.size - 1, cells)
+  while not @rows.is_empty() {
+    invariant @lines == old @lines + [cells.source()]
+    invariant @design() == (old self).design() and @latency == old @latency
+    invariant is_consistent(self, @lines.size - 1)
+    invariant @rows.size == 0 or is_current(self, @rows.size - 1)
+    decreases @rows.size
 
-    offer(edit first, cells, @latency)
-    if first.awaits_value { break }
-    if judge(edit @board, first) is some(answer) { return answer }
-    @rows.pop_front()
+    @offer(0, cells)
+    if @rows[0].awaits_value { break }
+    if @replay_first() is some(answer) { return answer }
   }
 
   none
@@ -53,6 +74,14 @@ pub fn Backlog.add(edit self, cells: Cells) -> Answer? {
 
 // Returns the answer if the next line has a bad cycle or the wrong number of cells.
 pub fn Backlog.answer_at_break(self, line: Int, problem: Problem) -> Answer {
+  proved require @is_unsettled()
+
+  claim every next: Line {
+    if next.number == line and cycle_of(next) is none and is_line_problem(problem, next, none) {
+      is_final(result, @design(), @latency, @lines + [next], @events())
+    }
+  }
+
   if @rows.first() is some(first) {
     :unreadable(first.line, :missing_value)
   } else {
@@ -62,7 +91,9 @@ pub fn Backlog.answer_at_break(self, line: Int, problem: Problem) -> Answer {
 
 // Returns the answer if the capture ends here.
 pub fn Backlog.answer_at_end(self) -> Answer {
-  proved require @has_no_mismatch()
+  proved require @is_unsettled()
+
+  claim answers_lines(result, @design(), @latency, @lines, @events())
 
   if @rows.first() is some(first) { return :unreadable(first.line, :missing_value) }
 
@@ -71,16 +102,46 @@ pub fn Backlog.answer_at_end(self) -> Answer {
   if summary.events == 0 { :unreadable(none, :no_events) } else { :passed(summary) }
 }
 
-pub spec fn Backlog.has_no_mismatch(self) -> Bool { is_correct(@board.design(), @board.observed) }
+fn Backlog.keep(edit self, cells: Cells) {
+  proved require is_consistent(self, @lines.size)
+
+  claim @lines == old @lines + [cells.source()] and @rows.size > 0
+  claim identical(@board, old @board) and @latency == old @latency
+  claim is_consistent(self, @lines.size - 1)
+
+  proof {
+    stays_read(@lines, @latency, @events(), cells.source())
+    prove every at, row in @rows.items() {
+      tracks(row, @lines + [cells.source()], @latency, @events().size + at, @lines.size)
+    } by {
+      if not row.awaits_value {
+        stays_complete(@lines, @latency, @events().size + at, cells.source())
+      }
+    }
+  }
+
+  @lines = proof_only(@lines + [cells.source()])
+  if @is_closed { return }
+  @is_closed = @rows.last() is some(last) and not is_in_order(last.event.cycle, cells.cycle, @mode)
+  @rows.push_back(Row.read(cells))
+}
 
 fn is_in_order(before: Int, cycle: Int, mode: Mode) -> Bool {
   before < cycle or (before == cycle and mode.allows_cycle_repeats)
 }
 
-// Shows a row its own line or a later one, which may have its value or be too late for it.
-fn offer(edit row: Row, cells: Cells, latency: Latency) {
+// Shows a row the latest line, which may have its value or be too late for it.
+fn Backlog.offer(edit self, at: Size, cells: Cells) {
+  proved require at < @rows.size, is_consistent(self, @lines.size - 1)
+  proved require @lines[@lines.size - 1] == cells.source()
+
+  claim identical(self, Backlog { ..old self, rows: @rows }) and @rows.size == old @rows.size
+  claim every other in 0..@rows.size { other == at or identical(@rows[other], old @rows[other]) }
+  claim is_consistent(self, @lines.size - 1) and is_current(self, at)
+
+  edit row = @rows[at]
   if not row.awaits_value { return }
-  pop_cycle = cells.cycle - latency
+  pop_cycle = cells.cycle - @latency
   if pop_cycle == row.event.cycle {
     row.supply(cells.required(:pop_data))
   } else if pop_cycle > row.event.cycle {
@@ -88,9 +149,20 @@ fn offer(edit row: Row, cells: Cells, latency: Latency) {
   }
 }
 
-// Replays a row that awaits nothing, and returns the answer if it's unreadable or wrong.
-fn judge(edit board: Scoreboard<Hex>, row: Row) -> Answer? {
+// Replays the first row, and returns the answer if it's unreadable or wrong.
+fn Backlog.replay_first(edit self) -> Answer? {
+  proved require @rows.size > 0, not @rows[0].awaits_value, is_consistent(self, @lines.size - 1)
+
+  claim @lines == old @lines and @design() == (old self).design() and @latency == old @latency
+  claim identical(@rows.items(), (old @rows).items()[1..])
+  claim if result is some(answer) {
+    is_final(answer, @design(), @latency, @lines, @events())
+  } else {
+    is_consistent(self, @lines.size - 1) and @events().size == (old self).events().size + 1
+  }
+
+  row = @rows.pop_front() else never
   if row.problem is some(problem) { return :unreadable(row.line, problem) }
-  board.observe(row.event)
-  if board.verdict() is :failed(mismatch) { :failed(row.line, mismatch) } else { none }
+  @board.observe(row.event)
+  if @board.verdict() is :failed(mismatch) { :failed(row.line, mismatch) } else { none }
 }

@@ -15,7 +15,7 @@ pub type CaptureChecker {
   // The answer, once no later line can change it.
   first_problem: Answer? = none,
 }
-  claim @first_problem is not none or @backlog.has_no_mismatch()
+  claim @first_problem is not none or @backlog.is_unsettled()
 
 pub fn CaptureChecker.new(
   capacity: Size,

@@ -2,9 +2,10 @@
 // claims are written in these terms, which are never compiled and share nothing with the code that
 // reads.
 
-import ./answer { Problem }
+import ./answer { Answer, Problem }
 import ./columns { Column }
 import ./hex { Hex, is_hex }
+import ./rules { Design, is_correct, is_first_mismatch, summarizes }
 import ./trace { Event }
 
 pub spec fn cells_of(line: [u8]) -> [[u8]] {
@@ -170,4 +171,54 @@ pub spec fn shows(line: Line, popped: [u8]?, event: Event<Hex>) -> Bool {
     and is_flag(line, :empty, event.empty)
     and is_flag(line, :full, event.full)
     and count_matches
+}
+
+// Whether a pop stops looking for its value at this line.
+pub spec fn ends_wait(line: Line, due: Int) -> Bool {
+  cycle = cycle_of(line) else return true
+  cycle >= due
+}
+
+// The cell that gives its value to the pop on one of a capture's event lines. The search starts at
+// the pop's own line, which can only end it if the latency is 0.
+pub spec fn popped_at(lines: [Line], latency: Int, at: Int) -> [u8]? {
+  require 0 <= at < lines.size
+
+  if not needs_value(lines[at]) { return none }
+  due = (try cycle_of(lines[at])) + latency
+  source = lines[at + try lines[at..].find_where(line => ends_wait(line, due))]
+  if cycle_of(source) is some(cycle) and cycle == due { cell_in(source, :pop_data) } else { none }
+}
+
+// Whether the first of these event lines are understood, and these are their events.
+pub spec fn reads_as(lines: [Line], latency: Int, events: [Event<Hex>]) -> Bool {
+  events.size <= lines.size and every at, event in events {
+    is_understood(lines[at], popped_at(lines, latency, at))
+      and shows(lines[at], popped_at(lines, latency, at), event)
+  }
+}
+
+// Whether this is the answer for these event lines, of which the first are read as these events.
+pub spec fn answers_lines(
+  answer: Answer,
+  design: Design,
+  latency: Int,
+  lines: [Line],
+  events: [Event<Hex>],
+) -> Bool {
+  next = events.size
+  reads_as(lines, latency, events) and match answer {
+    :passed(summary) => next == lines.size
+      and next > 0
+      and is_correct(design, events)
+      and summarizes(summary, design, events)
+    :failed(number, mismatch) => is_first_mismatch(mismatch, design, events)
+      and mismatch.index == next - 1
+      and number == lines[next - 1].number
+    :unreadable(some(number), problem) => is_correct(design, events)
+      and next < lines.size
+      and number == lines[next].number
+      and is_line_problem(problem, lines[next], popped_at(lines, latency, next))
+    :unreadable(none, problem) => lines.size == 0 and problem == :no_events
+  }
 }

@@ -1,0 +1,126 @@
+// How a backlog stands for the event lines that it has been given.
+
+part of backlog
+
+// Whether the backlog is up to date with its lines, and none of them has settled the answer.
+pub spec fn Backlog.is_unsettled(self) -> Bool {
+  is_consistent(self, @lines.size) and (@rows.size == 0 or @rows[0].awaits_value)
+}
+
+// Whether this is the answer for these lines, and no later line can change it.
+pub spec fn is_final(
+  answer: Answer,
+  design: Design,
+  latency: Int,
+  lines: [Line],
+  events: [Event<Hex>],
+) -> Bool {
+  answers_lines(answer, design, latency, lines, events)
+    and are_complete(lines, latency, events.size)
+    and match answer {
+      :failed(_, _) => true
+      :unreadable(some(_), _) => is_complete(lines, latency, events.size)
+      else => false
+    }
+}
+
+// A row that awaits its value may only have been offered the first few lines.
+spec fn is_consistent(backlog: Backlog, offered: Int) -> Bool {
+  lines = backlog.lines
+  rows = backlog.rows.items()
+  events = backlog.events()
+  kept = events.size + rows.size
+  in_order = if backlog.is_closed { rows.size - 1 } else { rows.size }
+
+  is_correct(backlog.design(), events)
+    and reads_as(lines, backlog.latency, events)
+    and are_complete(lines, backlog.latency, events.size)
+    and kept <= lines.size
+    and (every at, row in rows {
+      tracks(row, lines, backlog.latency, events.size + at, offered)
+    })
+    and (every later in 0..in_order {
+      every earlier in 0..later { rows[earlier].event.cycle <= rows[later].event.cycle }
+    })
+    and if backlog.is_closed {
+      rows.size > 0 and kept > 1 and is_refused(backlog.design(), lines[kept - 2], lines[kept - 1])
+    } else {
+      kept == lines.size
+    }
+}
+
+spec fn is_current(backlog: Backlog, at: Int) -> Bool {
+  0 <= at < backlog.rows.size
+    and tracks(
+      backlog.rows[at],
+      backlog.lines,
+      backlog.latency,
+      backlog.events().size + at,
+      backlog.lines.size,
+    )
+}
+
+spec fn is_refused(design: Design, before: Line, line: Line) -> Bool {
+  cycle_of(before) is some(last)
+    and cycle_of(line) is some(cycle)
+    and (cycle < last or (cycle == last and not design.may_repeat_cycle))
+}
+
+spec fn tracks(row: Row, lines: [Line], latency: Int, at: Int, offered: Int) -> Bool {
+  0 <= at < lines.size
+    and offered <= lines.size
+    and row.source == lines[at]
+    and if row.awaits_value {
+      every later in at..offered { not ends_wait(lines[later], row.event.cycle + latency) }
+    } else {
+      is_complete(lines, latency, at) and row.popped == popped_at(lines, latency, at)
+    }
+}
+
+// Whether a line needs nothing from any that are yet to come.
+spec fn is_complete(lines: [Line], latency: Int, at: Int) -> Bool {
+  line = lines.get(at) else return false
+  cycle = cycle_of(line) else return true
+  not needs_value(line) or any later in at..lines.size { ends_wait(lines[later], cycle + latency) }
+}
+
+spec fn are_complete(lines: [Line], latency: Int, count: Int) -> Bool {
+  every at in 0..count { is_complete(lines, latency, at) }
+}
+
+proof fn stays_complete(lines: [Line], latency: Int, at: Int, next: Line) {
+  require is_complete(lines, latency, at)
+
+  claim is_complete(lines + [next], latency, at)
+  claim popped_at(lines + [next], latency, at) == popped_at(lines, latency, at)
+}
+
+proof fn stays_read(lines: [Line], latency: Int, events: [Event<Hex>], next: Line) {
+  require reads_as(lines, latency, events), are_complete(lines, latency, events.size)
+
+  claim reads_as(lines + [next], latency, events)
+  claim are_complete(lines + [next], latency, events.size)
+
+  prove every at in 0..events.size {
+    is_complete(lines + [next], latency, at)
+      and popped_at(lines + [next], latency, at) == popped_at(lines, latency, at)
+  } by {
+    stays_complete(lines, latency, at, next)
+  }
+}
+
+pub proof fn stays_final(
+  answer: Answer,
+  design: Design,
+  latency: Int,
+  lines: [Line],
+  events: [Event<Hex>],
+  next: Line,
+) {
+  require is_final(answer, design, latency, lines, events)
+
+  claim is_final(answer, design, latency, lines + [next], events)
+
+  stays_read(lines, latency, events, next)
+  if answer is :unreadable(_, _) { stays_complete(lines, latency, events.size, next) }
+}
