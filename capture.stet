@@ -1,10 +1,17 @@
 // Checks the text of a capture, a line at a time.
 
 import ./answer { Answer }
-import ./backlog { Backlog, Latency }
+import ./backlog { Backlog, Latency, is_final }
+import ./capture_rules {
+  Line, answers_bad_header, cells_of, event_lines, has_bad_header, header_at, is_right_answer,
+  is_skipped,
+}
 import ./columns { Layout }
 import ./fifoscore { Mode, strict }
+import ./hex { Hex }
 import ./row { Cells }
+import ./rules { Design }
+import ./trace { Event }
 
 // Checks a capture that's too long to keep in memory.
 pub type CaptureChecker {
@@ -14,21 +21,54 @@ pub type CaptureChecker {
   layout: Layout? = none,
   // The answer, once no later line can change it.
   first_problem: Answer? = none,
+  // Every line that it has been given. Only proofs have this, so it takes no memory.
+  pub readonly texts: ProofOnly<List<List<u8>>> = proof_only([]),
 }
-  claim @first_problem is not none or @backlog.is_unsettled()
+  claim match @first_problem {
+    some(answer) if has_bad_header(@texts) => answers_bad_header(answer, @texts)
+    some(answer) => is_final(answer, @design(), @latency(), event_lines(@texts), @events())
+    none => @line_count == @texts.size
+      and @backlog.is_unsettled()
+      and @backlog.lines == event_lines(@texts)
+      and match @layout {
+        none => header_at(@texts) is none
+        some(layout) => header_at(@texts) is some(at) and layout.names == cells_of(@texts[at])
+      }
+  }
+
+  claim every pub method {
+    @design() == (old self).design() and @latency() == (old self).latency()
+  }
+
+internal spec fn CaptureChecker.design(self) -> Design { @backlog.design() }
+
+internal spec fn CaptureChecker.latency(self) -> Int { @backlog.latency }
+
+// The events that have been replayed.
+internal spec fn CaptureChecker.events(self) -> [Event<Hex>] { @backlog.events() }
 
 pub fn CaptureChecker.new(
   capacity: Size,
   mode: Mode = strict,
   latency: Latency = 0,
 ) -> CaptureChecker {
+  claim result.design() == mode.design(capacity) and result.latency() == latency
+  claim result.texts.size == 0
+
   CaptureChecker { backlog: Backlog.new(capacity, mode, latency) }
 }
 
 // Adds the next line, with or without its LF or CRLF. A text of several lines adds them all.
 pub fn CaptureChecker.add_line(edit self, text: [u8]) {
+  spec all = old @texts + if text.size == 0 { [text] } else { text.line_list() }
+
+  claim @texts == all
+
   var rest = text
   loop {
+    invariant @texts + (if rest.size == 0 { [rest] } else { rest.line_list() }) == all
+    invariant @design() == (old self).design() and @latency() == (old self).latency()
+
     (line, after) = rest.cut('\n')
     rest = after else return @take_line(line)
     @take_line(line.strip_suffix("\r") else line)
@@ -37,9 +77,34 @@ pub fn CaptureChecker.add_line(edit self, text: [u8]) {
 }
 
 // Returns the answer for a capture that ends here. More lines can be added afterward.
-pub fn CaptureChecker.answer(self) -> Answer { @first_problem else @backlog.answer_at_end() }
+pub fn CaptureChecker.answer(self) -> Answer {
+  claim is_right_answer(result, @design(), @latency(), @texts, @events())
+
+  @first_problem else @backlog.answer_at_end()
+}
 
 fn CaptureChecker.take_line(edit self, line: [u8]) {
+  claim @texts == old @texts + [line]
+  claim @design() == (old self).design() and @latency() == (old self).latency()
+
+  spec before = @texts
+  @texts = proof_only(@texts + [line])
+  proof {
+    if @first_problem is some(answer)
+        and not has_bad_header(before)
+        and header_at(before) is some(at) {
+      next = Line { number: @texts.size, names: cells_of(before[at]), cells: cells_of(line) }
+      backlog.stays_final(
+        answer,
+        @backlog.design(),
+        @backlog.latency,
+        event_lines(before),
+        @backlog.events(),
+        next,
+      )
+    }
+  }
+
   if @first_problem is not none { return }
   @line_count = @line_count.checked_add(1) else out_of_lines()
   if line.starts_with("#") or line.all(byte => byte == ' ') { return }

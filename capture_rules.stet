@@ -222,3 +222,42 @@ pub spec fn answers_lines(
     :unreadable(none, problem) => lines.size == 0 and problem == :no_events
   }
 }
+
+pub spec fn is_skipped(text: [u8]) -> Bool {
+  text.starts_with("#") or every byte in text { byte == ' ' }
+}
+
+// In what follows, `texts` are all of a capture's lines, without their endings.
+pub spec fn header_at(texts: [[u8]]) -> Int? { texts.find_where(text => not is_skipped(text)) }
+
+pub spec fn event_lines(texts: [[u8]]) -> [Line] {
+  last = texts.last() else return []
+  before = texts[..texts.size - 1]
+  header = header_at(before) else return []
+  if is_skipped(last) { return event_lines(before) }
+  event_lines(before)
+    + [Line { number: texts.size, names: cells_of(texts[header]), cells: cells_of(last) }]
+}
+
+pub spec fn has_bad_header(texts: [[u8]]) -> Bool {
+  header_at(texts) is some(at) and not is_good_header(cells_of(texts[at]))
+}
+
+pub spec fn answers_bad_header(answer: Answer, texts: [[u8]]) -> Bool {
+  header_at(texts) is some(at)
+    and answer is :unreadable(some(number), problem)
+    and number == at + 1
+    and is_header_problem(problem, cells_of(texts[at]))
+}
+
+// Whether this is the answer for a capture, whose first event lines are read as these events.
+pub spec fn is_right_answer(
+  answer: Answer,
+  design: Design,
+  latency: Int,
+  texts: [[u8]],
+  events: [Event<Hex>],
+) -> Bool {
+  if has_bad_header(texts) { return answers_bad_header(answer, texts) }
+  answers_lines(answer, design, latency, event_lines(texts), events)
+}

@@ -8,6 +8,7 @@ must only panic explicitly
 import ./answer
 import ./backlog
 import ./capture
+import ./capture_rules { is_right_answer }
 import ./columns
 import ./faults { find_fault }
 import ./hex
@@ -94,6 +95,10 @@ pub fn check_capture(
   mode: Mode = strict,
   latency: Latency = 0,
 ) -> Answer {
+  claim any events: ProofOnly<List<Event<Hex>>> {
+    is_right_answer(result, mode.design(capacity), latency, text.line_list(), events)
+  }
+
   claim never panics except [model.out_of_cycles, capture.out_of_lines]
   claim terminates
 
