@@ -231,6 +231,9 @@ pub spec fn is_skipped(text: [u8]) -> Bool {
 pub spec fn header_at(texts: [[u8]]) -> Int? { texts.find_where(text => not is_skipped(text)) }
 
 pub spec fn event_lines(texts: [[u8]]) -> [Line] {
+  claim result.size <= texts.size
+  claim every line in result { 1 <= line.number <= texts.size }
+
   last = texts.last() else return []
   before = texts[..texts.size - 1]
   header = header_at(before) else return []

@@ -1,0 +1,71 @@
+// The promises about captures, each stated of the real functions. Like proved.stet, this file is
+// only here for its proofs.
+
+must be proved
+
+part proofs/capture_proved
+
+import ./capture_rules {
+  Line, answers_lines, cell_in, event_lines, has_bad_header, is_header_problem, is_line_problem,
+  is_read, is_right_answer, is_understood, popped_at, reads_as, shows, header_at, cells_of,
+}
+import ./fifoscore {
+  Answer, CaptureChecker, Event, Hex, Latency, Mismatch, Mode, Problem, Summary, Verdict,
+  check_capture, replay,
+}
+import ./hex { is_hex }
+import ./rules {
+  Design, is_correct, is_first_mismatch, is_right_verdict, summarizes, pushed, pop_count, occupancy,
+  repeat_count, may_follow, has_fault,
+}
+
+// A capture passes only if it has events, and every event line was understood.
+pub proof fn pass_understood_every_line(capacity: Size, text: [u8], mode: Mode, latency: Latency) {
+  spec lines = event_lines(text.line_list())
+
+  claim if check_capture(capacity, text, mode, latency) returns :passed(summary) {
+    summary.events == lines.size
+      and lines.size > 0
+      and every at, line in lines { is_understood(line, popped_at(lines, latency, at)) }
+  }
+}
+
+// A readable capture gets the verdict that its events would get if they were built by hand.
+pub proof fn capture_agrees_with_replay(
+  capacity: Size,
+  text: [u8],
+  mode: Mode,
+  latency: Latency,
+  events: [Event<Hex>],
+) {
+  spec design = mode.design(capacity)
+  spec texts = text.line_list()
+  spec lines = event_lines(texts)
+
+  require not has_bad_header(texts), events.size == lines.size, lines.size > 0
+  require reads_as(lines, latency, events)
+
+  claim if check_capture(capacity, text, mode, latency) returns answer
+      and replay(capacity, events, mode) returns verdict {
+    is_verdict(answer, verdict, lines)
+  }
+
+  if check_capture(capacity, text, mode, latency) returns answer
+      and replay(capacity, events, mode) returns verdict {
+    prove every seen: ProofOnly<List<Event<Hex>>> {
+      if answers_lines(answer, design, latency, lines, seen) { is_verdict(answer, verdict, lines) }
+    } by {
+      follows_verdict(answer, verdict, design, latency, lines, seen, events)
+    }
+  }
+}
+
+// Whether the answer is this verdict, with a mismatch's line added.
+spec fn is_verdict(answer: Answer, verdict: Verdict<Hex>, lines: [Line]) -> Bool {
+  match verdict {
+    :passed(summary) => answer == :passed(summary)
+    :failed(mismatch) => answer is :failed(number, found)
+      and found == mismatch
+      and lines.get(mismatch.index)?.number == number
+  }
+}

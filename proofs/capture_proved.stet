@@ -1,0 +1,162 @@
+// Lemmas that lead to `one_answer`: the rules allow a capture just one answer.
+
+part of capture_proved
+
+// Whether two traces start with this many events that differ at most in their stale values.
+spec fn start_alike(a: [Event<Hex>], b: [Event<Hex>], count: Int) -> Bool {
+  0 <= count <= a.size and count <= b.size and every at in 0..count { are_alike(a[at], b[at]) }
+}
+
+spec fn are_alike(a: Event<Hex>, b: Event<Hex>) -> Bool {
+  a == Event { ..b, pop: a.pop }
+    and (a.pop == b.pop or (a.pop is some(:underflow(_)) and b.pop is some(:underflow(_))))
+}
+
+proof fn one_event(line: Line, popped: [u8]?, a: Event<Hex>, b: Event<Hex>) {
+  require shows(line, popped, a), shows(line, popped, b)
+
+  claim are_alike(a, b)
+
+  if a.push is some(:accepted(x) | :refused(x)) and b.push is some(:accepted(y) | :refused(y)) {
+    hex.compares_as_number(x, y)
+  }
+
+  if a.pop is some(:returned(x)) and b.pop is some(:returned(y)) { hex.compares_as_number(x, y) }
+}
+
+spec fn tally_alike(a: [Event<Hex>], b: [Event<Hex>]) -> Bool {
+  identical(pushed(a), pushed(b))
+    and pop_count(a) == pop_count(b)
+    and repeat_count(a) == repeat_count(b)
+    and a.count(event => event.pop is some(:underflow(_)))
+      == b.count(event => event.pop is some(:underflow(_)))
+    and a.last()?.cycle == b.last()?.cycle
+}
+
+proof fn same_tallies(a: [Event<Hex>], b: [Event<Hex>], count: Int) {
+  require start_alike(a, b, count)
+
+  claim every n in 0..=count { tally_alike(a[..n], b[..n]) }
+
+  if count > 0 {
+    same_tallies(a, b, count - 1)
+    prove tally_alike(a[..count], b[..count])
+  }
+}
+
+proof fn same_judgments(design: Design, a: [Event<Hex>], b: [Event<Hex>], count: Int) {
+  require start_alike(a, b, count)
+
+  claim every at in 0..count {
+    may_follow(design, a[..at], a[at]) == may_follow(design, b[..at], b[at])
+  }
+
+  same_tallies(a, b, count)
+}
+
+proof fn same_mismatch(mismatch: Mismatch<Hex>, design: Design, a: [Event<Hex>], b: [Event<Hex>]) {
+  require is_first_mismatch(mismatch, design, a), start_alike(a, b, mismatch.index + 1)
+
+  claim is_first_mismatch(mismatch, design, b)
+
+  same_tallies(a, b, mismatch.index + 1)
+  same_judgments(design, a, b, mismatch.index + 1)
+}
+
+proof fn one_mismatch(x: Mismatch<Hex>, y: Mismatch<Hex>, design: Design, events: [Event<Hex>]) {
+  require is_first_mismatch(x, design, events), is_first_mismatch(y, design, events)
+
+  claim x == y
+}
+
+proof fn one_summary(x: Summary, y: Summary, design: Design, a: [Event<Hex>], b: [Event<Hex>]) {
+  require summarizes(x, design, a),
+    summarizes(y, design, b),
+    a.size == b.size,
+    start_alike(a, b, a.size)
+
+  claim x == y
+
+  same_tallies(a, b, a.size)
+}
+
+proof fn one_line_problem(x: Problem, y: Problem, line: Line, popped: [u8]?) {
+  require is_line_problem(x, line, popped)
+
+  claim not is_understood(line, popped)
+  claim if is_line_problem(y, line, popped) { x == y }
+}
+
+proof fn follows_verdict(
+  answer: Answer,
+  verdict: Verdict<Hex>,
+  design: Design,
+  latency: Int,
+  lines: [Line],
+  seen: [Event<Hex>],
+  events: [Event<Hex>],
+) {
+  require answers_lines(answer, design, latency, lines, seen)
+  require reads_as(lines, latency, events), events.size == lines.size > 0
+  require is_right_verdict(verdict, design, events)
+  require every line in lines { 1 <= line.number <= Int.max_value() }
+
+  claim is_verdict(answer, verdict, lines)
+
+  match verdict {
+    :passed(summary) => one_answer(answer, :passed(summary), design, latency, lines, seen, events)
+    :failed(mismatch) => {
+      so_far = events[..mismatch.index + 1]
+      same_mismatch(mismatch, design, events, so_far)
+      one_answer(
+        answer,
+        :failed(lines[mismatch.index].number, mismatch),
+        design,
+        latency,
+        lines,
+        seen,
+        so_far,
+      )
+    }
+  }
+}
+
+proof fn one_answer(
+  x: Answer,
+  y: Answer,
+  design: Design,
+  latency: Int,
+  lines: [Line],
+  a: [Event<Hex>],
+  b: [Event<Hex>],
+) {
+  require answers_lines(x, design, latency, lines, a), answers_lines(y, design, latency, lines, b)
+
+  claim x == y
+
+  spec both = min(a.size, b.size)
+  prove every at in 0..both { are_alike(a[at], b[at]) } by {
+    one_event(lines[at], popped_at(lines, latency, at), a[at], b[at])
+  }
+
+  same_judgments(design, a, b, both)
+  if x is :unreadable(some(_), p) {
+    one_line_problem(p, p, lines[a.size], popped_at(lines, latency, a.size))
+  }
+
+  if y is :unreadable(some(_), q) {
+    one_line_problem(q, q, lines[b.size], popped_at(lines, latency, b.size))
+  }
+
+  prove a.size == b.size
+
+  if x is :passed(s) and y is :passed(t) { one_summary(s, t, design, a, b) }
+  if x is :failed(_, m) and y is :failed(_, n) {
+    same_mismatch(m, design, a, b)
+    one_mismatch(m, n, design, b)
+  }
+
+  if x is :unreadable(some(_), p) and y is :unreadable(_, q) {
+    one_line_problem(p, q, lines[a.size], popped_at(lines, latency, a.size))
+  }
+}
