@@ -69,3 +69,31 @@ spec fn is_verdict(answer: Answer, verdict: Verdict<Hex>, lines: [Line]) -> Bool
       and lines.get(mismatch.index)?.number == number
   }
 }
+
+// Given a line at a time, and asked after each, a checker gives the answer of the whole text. The
+// text may be any start of a longer one.
+pub fn lines_agree_with_whole(capacity: Size, text: [u8], mode: Mode, latency: Latency) -> Bool {
+  claim result
+
+  spec design = mode.design(capacity)
+  var checker = CaptureChecker.new(capacity, mode, latency)
+  lines = text.lines()
+  proof lines_are_single(text)
+  for at, line in lines {
+    invariant checker.texts == lines[..at]
+    invariant checker.design() == design and checker.latency() == latency
+
+    checker.add_line(line)
+    _ = checker.answer()
+  }
+
+  by_lines = checker.answer()
+  whole = check_capture(capacity, text, mode, latency)
+  prove every seen: ProofOnly<List<Event<Hex>>> {
+    if is_right_answer(whole, design, latency, lines, seen) { by_lines == whole }
+  } by {
+    one_answer_for_text(by_lines, whole, design, latency, lines, checker.events(), seen)
+  }
+
+  by_lines == whole
+}

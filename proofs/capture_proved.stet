@@ -160,3 +160,39 @@ proof fn one_answer(
     one_line_problem(p, q, lines[a.size], popped_at(lines, latency, a.size))
   }
 }
+
+proof fn one_header_problem(x: Problem, y: Problem, names: [[u8]]) {
+  require is_header_problem(x, names), is_header_problem(y, names)
+
+  claim x == y
+}
+
+proof fn one_answer_for_text(
+  x: Answer,
+  y: Answer,
+  design: Design,
+  latency: Int,
+  texts: [[u8]],
+  a: [Event<Hex>],
+  b: [Event<Hex>],
+) {
+  require is_right_answer(x, design, latency, texts, a),
+    is_right_answer(y, design, latency, texts, b)
+
+  claim x == y
+
+  if not has_bad_header(texts) {
+    one_answer(x, y, design, latency, event_lines(texts), a, b)
+  } else if header_at(texts) is some(at) and x is :unreadable(_, p) and y is :unreadable(_, q) {
+    one_header_problem(p, q, cells_of(texts[at]))
+  }
+}
+
+proof fn lines_are_single(text: [u8]) {
+  decreases text.size
+
+  claim every line in text.line_list() { line.size == 0 or line.line_list() == [line] }
+
+  end = text.find_or_end('\n')
+  if end < text.size { lines_are_single(text[end + 1..]) }
+}
