@@ -6,8 +6,9 @@ must be proved
 part proofs/capture_proved
 
 import ./capture_rules {
-  Line, answers_lines, cell_in, event_lines, has_bad_header, is_header_problem, is_line_problem,
-  is_read, is_right_answer, is_understood, popped_at, reads_as, shows, header_at, cells_of,
+  Line, answers_lines, cell_in, cycle_of, is_one, spells, event_lines, has_bad_header,
+  is_header_problem, is_line_problem, is_read, is_right_answer, is_understood, popped_at, reads_as,
+  shows, header_at, cells_of,
 }
 import ./fifoscore {
   Answer, CaptureChecker, Event, Hex, Latency, Mismatch, Mode, Problem, Summary, Verdict,
@@ -27,6 +28,54 @@ pub proof fn pass_understood_every_line(capacity: Size, text: [u8], mode: Mode, 
     summary.events == lines.size
       and lines.size > 0
       and every at, line in lines { is_understood(line, popped_at(lines, latency, at)) }
+  }
+}
+
+// No bad pop gets through. In a pass, the nth good pop has a line at just its latency whose
+// `pop_data` is hex, and is the number that the nth accepted push had on an earlier line. This goes
+// by the cells, and not by events or the search for a value, so it would catch a slip in those.
+pub proof fn pass_checked_every_pop(
+  capacity: Size,
+  text: [u8],
+  mode: Mode,
+  latency: Latency,
+  at: Size,
+) {
+  spec lines = event_lines(text.line_list())
+
+  require at < lines.size, is_good_pop(lines[at])
+
+  claim if check_capture(capacity, text, mode, latency) returns :passed(_) {
+    delivers_oldest(lines, latency, at)
+  }
+
+  spec design = mode.design(capacity)
+  prove every seen: ProofOnly<List<Event<Hex>>> {
+    if seen.size == lines.size and reads_as(lines, latency, seen) and is_correct(design, seen) {
+      delivers_oldest(lines, latency, at)
+    }
+  } by {
+    correct_delivers_oldest(design, lines, latency, seen, at)
+  }
+}
+
+spec fn is_good_pop(line: Line) -> Bool { is_one(line, :pop) and not is_one(line, :underflow) }
+
+spec fn is_accepted(line: Line) -> Bool { is_one(line, :push) and not is_one(line, :refused) }
+
+spec fn delivers_oldest(lines: [Line], latency: Int, at: Int) -> Bool {
+  require 0 <= at < lines.size
+
+  nth = lines[..at].count(line => is_good_pop(line))
+  push = lines[..at].filter(line => is_accepted(line)).get(nth) else return false
+  sent = cell_in(push, :push_data) else return false
+  cycle = cycle_of(lines[at]) else return false
+  any source in at..lines.size {
+    cycle_of(lines[source]) is some(shown)
+      and shown == cycle + latency
+      and cell_in(lines[source], :pop_data) is some(received)
+      and is_hex(received)
+      and value_of_digits(received, 16) == value_of_digits(sent, 16)
   }
 }
 

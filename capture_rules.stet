@@ -67,7 +67,7 @@ pub spec fn cell_in(line: Line, column: Column) -> [u8]? {
   line.cells.get(try line.names.find(column.name.bytes))
 }
 
-spec fn is_one(line: Line, column: Column) -> Bool {
+pub spec fn is_one(line: Line, column: Column) -> Bool {
   cell_in(line, column) is some(cell) and cell == ['1']
 }
 
@@ -132,7 +132,7 @@ pub spec fn cycle_of(line: Line) -> Int? {
   (try cell_in(line, :cycle)).parse_digits(10)
 }
 
-spec fn spells(cell: [u8]?, value: Hex) -> Bool {
+pub spec fn spells(cell: [u8]?, value: Hex) -> Bool {
   cell is some(digits) and value.number() == value_of_digits(digits, 16)
 }
 

@@ -1,4 +1,4 @@
-// Lemmas that lead to `one_answer`: the rules allow a capture just one answer.
+// Lemmas for the promises about captures. Most show that the rules allow a capture just one answer.
 
 part of capture_proved
 
@@ -195,4 +195,34 @@ proof fn lines_are_single(text: [u8]) {
 
   end = text.find_or_end('\n')
   if end < text.size { lines_are_single(text[end + 1..]) }
+}
+
+// The first few events have the pushes and pops that their lines show.
+proof fn events_follow_cells(lines: [Line], latency: Int, events: [Event<Hex>], count: Int) {
+  require reads_as(lines, latency, events), 0 <= count <= events.size
+
+  spec pushes = lines[..count].filter(line => is_accepted(line))
+
+  claim pop_count(events[..count]) == lines[..count].count(line => is_good_pop(line))
+  claim pushed(events[..count]).size == pushes.size
+  claim every nth, push in pushes {
+    spells(cell_in(push, :push_data), pushed(events[..count])[nth])
+  }
+
+  if count > 0 { events_follow_cells(lines, latency, events, count - 1) }
+}
+
+proof fn correct_delivers_oldest(
+  design: Design,
+  lines: [Line],
+  latency: Int,
+  events: [Event<Hex>],
+  at: Int,
+) {
+  require reads_as(lines, latency, events), is_correct(design, events)
+  require 0 <= at < events.size, is_good_pop(lines[at])
+
+  claim delivers_oldest(lines, latency, at)
+
+  events_follow_cells(lines, latency, events, at)
 }
