@@ -9,6 +9,7 @@ import ./capture_rules {
 import ./columns { Layout }
 import ./fifoscore { Mode, strict }
 import ./hex { Hex }
+import ./model
 import ./row { Cells }
 import ./rules { Design }
 import ./trace { Event }
@@ -63,6 +64,7 @@ pub fn CaptureChecker.add_line(edit self, text: [u8]) {
   spec all = old @texts + if text.size == 0 { [text] } else { text.line_list() }
 
   claim @texts == all
+  claim never panics except [model.out_of_cycles, out_of_lines]
 
   var rest = text
   loop {
@@ -79,6 +81,7 @@ pub fn CaptureChecker.add_line(edit self, text: [u8]) {
 // Returns the answer for a capture that ends here. More lines can be added afterward.
 pub fn CaptureChecker.answer(self) -> Answer {
   claim is_right_answer(result, @design(), @latency(), @texts, @events())
+  claim never panics
 
   @first_problem else @backlog.answer_at_end()
 }

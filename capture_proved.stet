@@ -146,3 +146,16 @@ pub fn lines_agree_with_whole(capacity: Size, text: [u8], mode: Mode, latency: L
 
   by_lines == whole
 }
+
+// Naming no mode gives neither opt-out, and naming no latency gives 0.
+pub fn check_by_default(capacity: Size, text: [u8]) -> (Answer, CaptureChecker) {
+  spec design = Design { capacity, may_underflow: false, may_repeat_cycle: false }
+
+  claim any events: ProofOnly<List<Event<Hex>>> {
+    is_right_answer(result.0, design, 0, text.line_list(), events)
+  }
+
+  claim result.1.design() == design and result.1.latency() == 0
+
+  (check_capture(capacity, text), CaptureChecker.new(capacity))
+}

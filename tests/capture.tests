@@ -173,3 +173,15 @@ test "a cycle and a latency may each be as large as an Int" {
   expect check_capture(2, "{start}{last},0,x,0,7", latency: last - 1) is :passed(_)
   expect check_capture(2, "{start}{last},0,x,0,7", latency: last) == :unreadable(3, :missing_value)
 }
+
+test "a very wide value or cell is printed in full" {
+  wide = "f0".repeat(5000)
+  expect checked("H / 1,1,{wide}1,0,x / 2,0,x,1,0{wide}2")
+    == "FAILED: line 3, cycle 2 (event 1): a pop returned 0x{wide}2, which isn't the oldest value; the model held [0x{wide}1]"
+  expect checked("H / 1,1,{wide}x,0,x") == "UNREADABLE: line 2: push_data is \"{wide}x\""
+}
+
+test "no cell or name can break or overwrite an answer's line" (junk: List<u8>) {
+  before = each("", "{usual_header}\n1,0,x,1,")
+  expect "{check_capture(2, concat([before, junk]))}".bytes.all(byte => byte >= ' ')
+}
