@@ -58,8 +58,7 @@ pub fn Backlog.add(edit self, cells: Cells) -> Answer? {
   // as its cycle may have gone back.
   @offer(@rows.size - 1, cells)
   while not @rows.is_empty() {
-    invariant @lines == old @lines + [cells.source()]
-    invariant @design() == (old self).design() and @latency == old @latency
+    // Every row has been offered the earlier lines, and the last has been offered this one too.
     invariant is_consistent(self, @lines.size - 1)
     invariant @rows.size == 0 or is_current(self, @rows.size - 1)
     decreases @rows.size
@@ -109,16 +108,7 @@ fn Backlog.keep(edit self, cells: Cells) {
   claim identical(@board, old @board) and @latency == old @latency
   claim is_consistent(self, @lines.size - 1)
 
-  proof {
-    stays_read(@lines, @latency, @events(), cells.source())
-    prove every at, row in @rows.items() {
-      tracks(row, @lines + [cells.source()], @latency, @events().size + at, @lines.size)
-    } by {
-      if not row.awaits_value {
-        stays_complete(@lines, @latency, @events().size + at, cells.source())
-      }
-    }
-  }
+  proof { stays_read(@lines, @latency, @events(), cells.source()) }
 
   @lines = proof_only(@lines + [cells.source()])
   if @is_closed { return }

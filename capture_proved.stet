@@ -6,9 +6,8 @@ must be proved
 part proofs/capture_proved
 
 import ./capture_rules {
-  Line, answers_lines, cell_in, cycle_of, is_one, spells, event_lines, has_bad_header,
-  is_header_problem, is_line_problem, is_read, is_right_answer, is_understood, popped_at, reads_as,
-  shows, header_at, cells_of,
+  Line, answers_lines, cell_in, cycle_of, event_lines, has_bad_header, is_line_problem, is_one,
+  is_right_answer, is_understood, popped_at, reads_as, shows, spells,
 }
 import ./fifoscore {
   Answer, CaptureChecker, Event, Hex, Latency, Mismatch, Mode, Problem, Summary, Verdict,
@@ -16,8 +15,8 @@ import ./fifoscore {
 }
 import ./hex { is_hex }
 import ./rules {
-  Design, is_correct, is_first_mismatch, is_right_verdict, summarizes, pushed, pop_count, occupancy,
-  repeat_count, may_follow, has_fault,
+  Design, is_correct, is_first_mismatch, is_right_verdict, may_follow, pop_count, pushed,
+  repeat_count, summarizes,
 }
 
 // A capture passes only if it has events, and every event line was understood.
@@ -127,10 +126,8 @@ pub fn lines_agree_with_whole(capacity: Size, text: [u8], mode: Mode, latency: L
   spec design = mode.design(capacity)
   var checker = CaptureChecker.new(capacity, mode, latency)
   lines = text.lines()
-  proof lines_are_single(text)
   for at, line in lines {
     invariant checker.texts == lines[..at]
-    invariant checker.design() == design and checker.latency() == latency
 
     checker.add_line(line)
     _ = checker.answer()

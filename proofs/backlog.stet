@@ -88,25 +88,11 @@ spec fn are_complete(lines: [Line], latency: Int, count: Int) -> Bool {
   every at in 0..count { is_complete(lines, latency, at) }
 }
 
-proof fn stays_complete(lines: [Line], latency: Int, at: Int, next: Line) {
-  require is_complete(lines, latency, at)
-
-  claim is_complete(lines + [next], latency, at)
-  claim popped_at(lines + [next], latency, at) == popped_at(lines, latency, at)
-}
-
 proof fn stays_read(lines: [Line], latency: Int, events: [Event<Hex>], next: Line) {
   require reads_as(lines, latency, events), are_complete(lines, latency, events.size)
 
   claim reads_as(lines + [next], latency, events)
   claim are_complete(lines + [next], latency, events.size)
-
-  prove every at in 0..events.size {
-    is_complete(lines + [next], latency, at)
-      and popped_at(lines + [next], latency, at) == popped_at(lines, latency, at)
-  } by {
-    stays_complete(lines, latency, at, next)
-  }
 }
 
 pub proof fn stays_final(
@@ -120,7 +106,4 @@ pub proof fn stays_final(
   require is_final(answer, design, latency, lines, events)
 
   claim is_final(answer, design, latency, lines + [next], events)
-
-  stays_read(lines, latency, events, next)
-  if answer is :unreadable(_, _) { stays_complete(lines, latency, events.size, next) }
 }

@@ -38,10 +38,7 @@ proof fn same_tallies(a: [Event<Hex>], b: [Event<Hex>], count: Int) {
 
   claim every n in 0..=count { tally_alike(a[..n], b[..n]) }
 
-  if count > 0 {
-    same_tallies(a, b, count - 1)
-    prove tally_alike(a[..count], b[..count])
-  }
+  if count > 0 { same_tallies(a, b, count - 1) }
 }
 
 proof fn same_judgments(design: Design, a: [Event<Hex>], b: [Event<Hex>], count: Int) {
@@ -63,12 +60,6 @@ proof fn same_mismatch(mismatch: Mismatch<Hex>, design: Design, a: [Event<Hex>],
   same_judgments(design, a, b, mismatch.index + 1)
 }
 
-proof fn one_mismatch(x: Mismatch<Hex>, y: Mismatch<Hex>, design: Design, events: [Event<Hex>]) {
-  require is_first_mismatch(x, design, events), is_first_mismatch(y, design, events)
-
-  claim x == y
-}
-
 proof fn one_summary(x: Summary, y: Summary, design: Design, a: [Event<Hex>], b: [Event<Hex>]) {
   require summarizes(x, design, a),
     summarizes(y, design, b),
@@ -80,11 +71,10 @@ proof fn one_summary(x: Summary, y: Summary, design: Design, a: [Event<Hex>], b:
   same_tallies(a, b, a.size)
 }
 
-proof fn one_line_problem(x: Problem, y: Problem, line: Line, popped: [u8]?) {
-  require is_line_problem(x, line, popped)
+proof fn problem_is_not_understood(problem: Problem, line: Line, popped: [u8]?) {
+  require is_line_problem(problem, line, popped)
 
   claim not is_understood(line, popped)
-  claim if is_line_problem(y, line, popped) { x == y }
 }
 
 proof fn follows_verdict(
@@ -107,7 +97,6 @@ proof fn follows_verdict(
     :passed(summary) => one_answer(answer, :passed(summary), design, latency, lines, seen, events)
     :failed(mismatch) => {
       so_far = events[..mismatch.index + 1]
-      same_mismatch(mismatch, design, events, so_far)
       one_answer(
         answer,
         :failed(lines[mismatch.index].number, mismatch),
@@ -141,30 +130,15 @@ proof fn one_answer(
 
   same_judgments(design, a, b, both)
   if x is :unreadable(some(_), p) {
-    one_line_problem(p, p, lines[a.size], popped_at(lines, latency, a.size))
+    problem_is_not_understood(p, lines[a.size], popped_at(lines, latency, a.size))
   }
 
   if y is :unreadable(some(_), q) {
-    one_line_problem(q, q, lines[b.size], popped_at(lines, latency, b.size))
+    problem_is_not_understood(q, lines[b.size], popped_at(lines, latency, b.size))
   }
-
-  prove a.size == b.size
 
   if x is :passed(s) and y is :passed(t) { one_summary(s, t, design, a, b) }
-  if x is :failed(_, m) and y is :failed(_, n) {
-    same_mismatch(m, design, a, b)
-    one_mismatch(m, n, design, b)
-  }
-
-  if x is :unreadable(some(_), p) and y is :unreadable(_, q) {
-    one_line_problem(p, q, lines[a.size], popped_at(lines, latency, a.size))
-  }
-}
-
-proof fn one_header_problem(x: Problem, y: Problem, names: [[u8]]) {
-  require is_header_problem(x, names), is_header_problem(y, names)
-
-  claim x == y
+  if x is :failed(_, m) and y is :failed(_, n) { same_mismatch(m, design, a, b) }
 }
 
 proof fn one_answer_for_text(
@@ -181,20 +155,7 @@ proof fn one_answer_for_text(
 
   claim x == y
 
-  if not has_bad_header(texts) {
-    one_answer(x, y, design, latency, event_lines(texts), a, b)
-  } else if header_at(texts) is some(at) and x is :unreadable(_, p) and y is :unreadable(_, q) {
-    one_header_problem(p, q, cells_of(texts[at]))
-  }
-}
-
-proof fn lines_are_single(text: [u8]) {
-  decreases text.size
-
-  claim every line in text.line_list() { line.size == 0 or line.line_list() == [line] }
-
-  end = text.find_or_end('\n')
-  if end < text.size { lines_are_single(text[end + 1..]) }
+  if not has_bad_header(texts) { one_answer(x, y, design, latency, event_lines(texts), a, b) }
 }
 
 // The first few events have the pushes and pops that their lines show.

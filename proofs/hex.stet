@@ -29,7 +29,6 @@ proof fn same_digits(a: [u8], b: [u8]) {
 
   claim a == b
 
-  if a.size > 0 { is_positive(a) }
   if b.size > 0 { is_positive(b) }
   if a.size > 0 and b.size > 0 { same_digits(a[..a.size - 1], b[..b.size - 1]) }
 }
