@@ -30,6 +30,7 @@ The ticket for captures leaves these open. Each has the answer that can't let a 
 - A cycle repeat is an event with the cycle of the event before it, so three events in one cycle are two repeats. If there are any, a printed summary ends with their count, after any underflows.
 - A printed verdict is one line. A fault's value is written as it would be among the model's contents, so a Text has quotes and escapes.
 - In a capture, a line of nothing but spaces is blank, and a `#` begins a comment only as the line's first character.
+- A byte-order mark is part of the first line, though README.md's program has dropped it by then.
 - Column names are case-sensitive, and an empty one is unknown. A name is repeated where it appears the second time. Names that begin with `_` may repeat.
 - A cell that holds 0 or 1 is just that digit, so `01` is bad. A decimal may have leading zeros.
 - A problem quotes its cell or name without the spaces around it, and with a Text's escapes, so a printed answer is one line too. A byte that isn't UTF-8 prints as U+FFFD.

@@ -109,7 +109,7 @@ An absent `refused` or `underflow` means 0, and an absent `empty`, `full` or `co
 - `expected 5 cells, found 3`, or else `pop_data is "xx"` or `the pop's value is missing`, for the first bad cell in the table's order
 - `the capture has no events`, which has no line. A simulation that died doesn't pass.
 
-**Memory.** A checker keeps the queue's contents, and no text. While a pop waits for its value, it also keeps the events of those few cycles, however many a repeated cycle has if you've consented to those.
+**Memory.** A checker keeps the queue's contents, and not the text. While a pop waits for its value, it also keeps the events since that pop. There are about N of those with a latency of N, unless you've consented to repeated cycles, when it's as many as those N cycles have.
 
 ## Opt-outs
 A replay is strict by default, so any pop on an empty queue fails, and so does a repeated cycle. Each rule has its own opt-out, which you pass as the `mode` of `replay`, `Scoreboard.new`, `check_capture` or `CaptureChecker.new`.
@@ -146,10 +146,19 @@ These are proved for every capacity and trace, and in every mode unless one is n
 - Whenever a `Scoreboard` is asked, its verdict on the events so far meets the last three rules too. No call changes its capacity or its mode, or takes back a mismatch.
 - `replay`, `observe` and `drive` don't panic, apart from the limit on events below.
 
+These are proved for every capture's text, and every capacity, mode and latency. capture_rules.stet defines what a text means.
+- A capture passes only if it has an event, and every event line was understood.
+- In a pass, every value popped as good was read as hex from a line at just the latency, and is the number that was then oldest in the queue. Values are equal just when their numbers are, at any width.
+- A readable capture gets the verdict that `replay` gives its events in the same mode, with a mismatch's line added.
+- Any other answer is the first problem, with its line, and the capture really has that problem.
+- Whenever a `CaptureChecker` is asked, its answer is that of `check_capture` on the text so far. Asking changes nothing.
+- With no mode given there's no opt-out, and with no latency it's 0.
+- `check_capture`, `add_line` and `answer` don't panic, apart from the limits below.
+
 **Where the proofs stop.** They're made for each type of value, and this package makes them for Int, u8, u64, Text, `[u64; 8]`, `[u8; 16]`, `List<u8>` and one `data` record that holds an array. The code is the same for other types. To prove it for yours, put a claim on a function of your own that calls the package, as test/importer.sh does, and `stet prove` then proves the package's claims that yours relies on. The proofs assume std's claims and that memory doesn't run out, and can't tell whether a trace was captured faithfully.
 
 **A pass doesn't show that every value came out.** A design can lose or corrupt a value that's never popped, and still pass. So drain the queue before the trace ends, and check that the summary's `remaining` is 0.
 
-**Only tested:** the printed text, that an importer can forbid each opt-out, and that traces of 100 million cycles go through.
+**Only tested:** the printed text, `answer.line()`, the names and order of a capture's columns, that an importer can forbid each opt-out, and that traces of 100 million cycles and captures of ten million lines go through.
 
-**Checked at run time:** that a capacity isn't negative, where your code passes it, and that a model or a scoreboard counts at most 2^63 - 1 events. That limit is the one call of `panic` that `stet add` reports, and is 292 years away at a billion events a second. The package has no unproved guards.
+**Checked at run time:** that a capacity or a latency isn't negative, where your code passes it, that a model or a scoreboard counts at most 2^63 - 1 events, and that a capture has at most that many lines. Those limits are the two calls of `panic` that `stet add` reports, and are 292 years away at a billion a second. The package has no unproved guards.

@@ -1,6 +1,6 @@
-// What a capture's text means, and what an answer has to say about one. As in rules.stet, the
-// claims are written in these terms, which are never compiled and share nothing with the code that
-// reads.
+// What a capture's text means, and what an answer has to say about one. As with rules.stet, the
+// claims are written in these terms, which are never compiled. They share only the columns' names
+// and order with the code that reads a capture.
 
 import ./answer { Answer, Problem }
 import ./columns { Column }
