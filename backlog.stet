@@ -57,11 +57,13 @@ pub fn Backlog.add(edit self, cells: Cells) -> Answer? {
   // Values come due from the front, since the cycles are in order. The last row is the exception,
   // as its cycle may have gone back.
   @offer(@rows.size - 1, cells)
-  while not @rows.is_empty() {
+  row_count = @rows.size
+  for replayed in 0..row_count {
+    invariant @rows.size == row_count - replayed
+
     // Every row has been offered the earlier lines, and the last has been offered this one too.
     invariant is_consistent(self, @lines.size - 1)
     invariant @rows.size == 0 or is_current(self, @rows.size - 1)
-    decreases @rows.size
 
     @offer(0, cells)
     if @rows[0].awaits_value { break }

@@ -1,6 +1,6 @@
 #!/bin/sh
 # Builds programs that import the package, to check what only an importer can see: that it isn't
-# warned of guards, that each opt-out can be forbidden, that the claims can be proved for a
+# warned of guards or loops, that each opt-out can be forbidden, that the claims can be proved for a
 # type of its own, and that a long trace goes through.
 set -e
 
@@ -11,7 +11,7 @@ cd "$suite"
 mkdir src
 grep '^stet ' "$package/package.stet" > package.stet
 stet add "$package" hw/fifoscore > added.txt 2>&1 || { cat added.txt; exit 1; }
-if grep 'unproved guard' added.txt; then exit 1; fi
+if grep -E 'unproved guard|may not terminate' added.txt; then exit 1; fi
 
 # Writes a program that replays an underflow and then a repeat of its cycle. It takes a mode, and an
 # optional `uses` list.
