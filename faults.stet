@@ -10,6 +10,7 @@ pub fn find_fault<T: Key + Copy + Owned>(
   event: Event<T>,
   may_underflow: Bool,
 ) -> Fault<T>? {
+  if event.reset { return none }
   flag_fault(model, event)
     else pop_fault(model, event.pop, may_underflow)
     else push_fault(model, event.push)

@@ -203,12 +203,17 @@ fn advance<T: Key + Copy + Owned>(
   require summary.underflows <= queue.cycle, summary.cycle_repeats <= queue.cycle
   claim summary.underflows <= queue.cycle and summary.cycle_repeats <= queue.cycle
 
-  push: T? = if event.push is some(:accepted(value)) { value } else { none }
-  _ = queue.drive(push, pop: event.pop is some(:returned(_)))
+  if event.reset {
+    summary.dropped += queue.occupancy()
+    queue.reset()
+  } else {
+    push: T? = if event.push is some(:accepted(value)) { value } else { none }
+    _ = queue.drive(push, pop: event.pop is some(:returned(_)))
+    if event.pop is some(:underflow(_)) { summary.underflows += 1 }
+  }
 
   // The model has run one cycle for each event.
   summary.events = queue.cycle
-  if event.pop is some(:underflow(_)) { summary.underflows += 1 }
   if is_repeat { summary.cycle_repeats += 1 }
   summary.remaining = queue.occupancy()
   if summary.remaining > summary.peak {

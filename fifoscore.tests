@@ -2,6 +2,8 @@ fn push(cycle: Int, value: Int) -> Event<Int> { Event { cycle, push: :accepted(v
 
 fn pop(cycle: Int, value: Int) -> Event<Int> { Event { cycle, pop: :returned(value) } }
 
+fn reset(cycle: Int) -> Event<Int> { Event { cycle, reset: true } }
+
 // Fills a queue of two with some values, the last in cycle 0, and returns what's wrong with the
 // event that follows.
 fn fault_after(held: [Int], event: Event<Int>) -> Fault<Int>? {
@@ -191,4 +193,43 @@ test "a trace that needs both opt-outs passes only with both" {
     == "FAILED: cycle 3 (event 0): an empty queue was popped; the model held []"
   expect "{replay(2, events, each(tolerance, tolerance.plus(tolerance), tolerance.plus(strict)))}"
     == "FAILED: cycle 3 (event 1): the trace repeats this cycle; the model held []"
+}
+
+test "a reset throws away what the queue held, and a pass gives the total" {
+  events = [push(1, 7), reset(2), push(3, 8), reset(4)]
+  expect "{replay(2, events)}"
+    == "passed: 4 events, peak occupancy 1 at cycle 1, 0 left in the queue, 2 values dropped by reset"
+  expect replay(2, events) is :passed(Summary { dropped: 2, .. })
+  expect "{replay(2, events[..] + [pop(5, 8)])}"
+    == "FAILED: cycle 5 (event 4): an empty queue returned 8 with no underflow flag; the model held []"
+}
+
+test "a trace of nothing but resets passes" {
+  expect "{replay(each(0, 2), [reset(1), reset(2)])}"
+    == "passed: 2 events, peak occupancy 0, 0 left in the queue"
+}
+
+test "a reset's push, pop and flags are ignored" (noise: Event<Int>) {
+  events = [push(1, 7), Event { ..noise, cycle: 2, reset: true }]
+  expect replay(each(1, 2), events, each(strict, tolerate_underflow()))
+    == :passed(Summary { events: 2, peak: 1, peak_cycle: 1, dropped: 1 })
+}
+
+test "a cycle can't go back at a reset, or after one" {
+  expect replay(2, [push(5, 7), reset(0)])
+    == :failed(Mismatch { index: 1, cycle: 0, fault: :earlier_than(5), contents: [7] })
+  expect replay(2, [push(4, 7), reset(5), push(0, 8)])
+    == :failed(Mismatch { index: 2, cycle: 0, fault: :earlier_than(5), contents: [] })
+}
+
+test "a reset shares its cycle only with consent, and doesn't clear the counts" {
+  events = [Event { ..push(1, 7), pop: :underflow(0) }, reset(1), push(1, 8)]
+  expect replay(2, events, tolerate_underflow())
+    is :failed(Mismatch { index: 1, fault: :repeated_cycle, .. })
+  expect "{replay(2, events, tolerate_underflow().plus(allow_cycle_repeats()))}"
+    == "passed: 3 events, peak occupancy 1 at cycle 1, 1 left in the queue, 1 underflow tolerated, 2 cycle repeats allowed, 1 value dropped by reset"
+}
+
+test "a reset doesn't take back a mismatch" {
+  expect replay(2, [pop(1, 7), reset(2), push(3, 8)]) is :failed(Mismatch { index: 0, .. })
 }

@@ -85,5 +85,14 @@ pub fn Model.drive(edit self, take push: T? = none, pop: Bool = false) -> Event<
   event
 }
 
+// Runs one clock edge in reset, which throws away every value.
+internal fn Model.reset(edit self) {
+  claim never panics except [out_of_cycles]
+  claim @capacity == old @capacity and @cycle == old @cycle + 1 and @contents().size == 0
+
+  @values.clear()
+  @cycle = @cycle.checked_add(1) else out_of_cycles()
+}
+
 // At a billion events a second, it would take 292 years to get here.
 pub fn out_of_cycles() -> never { panic("a trace can't have more than 2^63 - 1 events") }

@@ -11,6 +11,8 @@ pub type Pop<T> = returned(T) | underflow(T)
 // it was just before that edge. A flag that's none wasn't captured, and isn't checked.
 pub data Event<T> {
   cycle: Int,
+  // Whether the queue was reset, which throws away what it held. The fields below are then ignored.
+  reset: Bool = false,
   push: Push<T>? = none,
   pop: Pop<T>? = none,
   empty: Bool? = none,

@@ -14,6 +14,8 @@ pub data Summary {
   underflows: Int = 0,
   // How many events had the cycle of the event before them. It's always 0 in strict mode.
   cycle_repeats: Int = 0,
+  // How many values resets threw away.
+  dropped: Int = 0,
 }
 
 // The first event that the model disagrees with.
@@ -68,6 +70,10 @@ Summary is Shown {
 
     if @cycle_repeats > 0 {
       line.add(", {@cycle_repeats.with_noun("cycle repeat", "cycle repeats")} allowed")
+    }
+
+    if @dropped > 0 {
+      line.add(", {@dropped.with_noun("value", "values")} dropped by reset")
     }
 
     line

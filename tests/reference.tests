@@ -22,6 +22,8 @@ fn plain_faults(
   held: [Small],
   event: Event<Small>,
 ) -> List<Fault<Small>> {
+  if event.reset { return [] }
+
   var faults = List<Fault<Small>>()
   is_empty = held.size == 0
   is_full = held.size == capacity
@@ -52,7 +54,7 @@ fn plain_replay(
   may_underflow: Bool = false,
   may_repeat: Bool = false,
 ) -> Verdict<Small> {
-  var held = List<Small>(), sizes = List<Size>()
+  var held = List<Small>(), sizes = List<Size>(), dropped = List<Small>()
   for index, event in events {
     var faults = plain_faults(capacity, may_underflow, held, event)
     if index > 0 and event.cycle < events[index - 1].cycle {
@@ -67,8 +69,13 @@ fn plain_replay(
       return :failed(Mismatch { index, cycle: event.cycle, fault, contents: held })
     }
 
-    if event.pop is some(:returned(_)) { _ = held.remove(0) }
-    if event.push is some(:accepted(value)) { held.push(value) }
+    if event.reset {
+      dropped.append(replace(edit held, []))
+    } else {
+      if event.pop is some(:returned(_)) { _ = held.remove(0) }
+      if event.push is some(:accepted(value)) { held.push(value) }
+    }
+
     sizes.push(held.size)
   }
 
@@ -78,8 +85,9 @@ fn plain_replay(
     peak,
     peak_cycle: if peak > 0 { sizes.find(peak).map(at => events[at].cycle) } else { none },
     remaining: held.size,
-    underflows: events.count(event => event.pop is some(:underflow(_))),
+    underflows: events.count(event => not event.reset and event.pop is some(:underflow(_))),
     cycle_repeats: events.size - Set.of(events.map(event => event.cycle)).size,
+    dropped: dropped.size,
   })
 }
 
@@ -106,6 +114,23 @@ test "a driven trace passes, with the plain version's summary" (
   expect_agreement(capacity, events)
 }
 
+test "a trace with resets passes if its pieces do, and drops what they leave" (
+  capacity: Small,
+  pieces: List<List<Stimulus>>,
+) {
+  var events = List<Event<Small>>(), left_over = 0
+  for stimuli in pieces {
+    piece = driven(capacity, stimuli)
+    :passed(alone) = replay(capacity, piece) else panic("a driven trace failed")
+    left_over += alone.remaining
+    for event in piece { events.push(Event { ..event, cycle: events.size }) }
+    events.push(Event { cycle: events.size, reset: true })
+  }
+
+  expect replay(capacity, events) is :passed(summary) and summary.dropped == left_over
+  expect_agreement(capacity, events)
+}
+
 // A wholly random trace nearly always fails at once, so this spoils one part of a good one.
 test "a spoiled trace gets the plain version's verdict" (
   capacity: Small,
@@ -117,10 +142,12 @@ test "a spoiled trace gets the plain version's verdict" (
     for spoiled in [
       Event { ..event, cycle: noise.cycle },
       Event { ..event, cycle: event.cycle - 1 },
+      Event { ..event, reset: true },
       Event { ..event, push: noise.push },
       Event { ..event, pop: noise.pop },
       Event { ..event, empty: noise.empty, full: noise.full, count: noise.count },
-      noise,
+      Event { ..noise, reset: false },
+      Event { ..noise, reset: true },
     ] {
       expect_agreement(capacity, events[..at] + [spoiled] + events[at + 1..])
     }
