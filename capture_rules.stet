@@ -73,10 +73,12 @@ pub spec fn is_one(line: Line, column: Column) -> Bool {
 
 pub spec fn is_read(line: Line, column: Column) -> Bool {
   match column {
+    :cycle | :reset => true
+    _ if is_one(line, :reset) => false
     :refused | :push_data => is_one(line, :push)
     :underflow => is_one(line, :pop)
     :pop_data => is_one(line, :pop) and not is_one(line, :underflow)
-    :cycle | :push | :pop | :empty | :full | :count => true
+    :push | :pop | :empty | :full | :count => true
   }
 }
 
@@ -84,7 +86,7 @@ pub spec fn may_hold(column: Column, cell: [u8]) -> Bool {
   match column {
     :cycle | :count => cell.parse_digits(10) is not none
     :push_data | :pop_data => is_hex(cell)
-    :push | :refused | :pop | :underflow | :empty | :full => cell == ['0'] or cell == ['1']
+    :reset | :push | :refused | :pop | :underflow | :empty | :full => cell == ['0'] or cell == ['1']
   }
 }
 
@@ -105,7 +107,7 @@ pub spec fn is_good_up_to(line: Line, popped: [u8]?, count: Int) -> Bool {
     and every column: Column { Int(column) >= count or is_good_cell(line, popped, column) }
 }
 
-pub spec fn is_understood(line: Line, popped: [u8]?) -> Bool { is_good_up_to(line, popped, 10) }
+pub spec fn is_understood(line: Line, popped: [u8]?) -> Bool { is_good_up_to(line, popped, 11) }
 
 // Whether the line really has this problem, and none that comes before it.
 pub spec fn is_line_problem(problem: Problem, line: Line, popped: [u8]?) -> Bool {
@@ -143,6 +145,10 @@ spec fn is_flag(line: Line, column: Column, flag: Bool?) -> Bool {
 // Whether this is the event that one would build by hand from a line that's understood. Only an
 // underflow's stale value is left open, which no verdict depends on.
 pub spec fn shows(line: Line, popped: [u8]?, event: Event<Hex>) -> Bool {
+  if is_one(line, :reset) {
+    return cycle_of(line) is some(cycle) and event == Event { cycle, reset: true }
+  }
+
   pushed = cell_in(line, :push_data)
   push_matches = match event.push {
     none => not is_one(line, :push)
@@ -166,6 +172,7 @@ pub spec fn shows(line: Line, popped: [u8]?, event: Event<Hex>) -> Bool {
 
   cycle_of(line) is some(cycle)
     and cycle == event.cycle
+    and not event.reset
     and push_matches
     and pop_matches
     and is_flag(line, :empty, event.empty)

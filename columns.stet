@@ -6,6 +6,7 @@ import ./capture_rules { cells_of, has_good_names, is_good_header, is_header_pro
 // Of several missing columns or bad cells, the first in this order is reported.
 pub table Column | is_required: Bool {
   cycle          | true
+  reset          | false
   push           | true
   refused        | false
   push_data      | true
@@ -20,7 +21,7 @@ pub table Column | is_required: Bool {
 // How many cells a capture's lines have, and which of them holds each column.
 pub type Layout {
   pub readonly width: Size,
-  positions: [Size?; 10],
+  positions: [Size?; 11],
   // The header's cells. Only proofs have this.
   pub readonly names: ProofOnly<List<List<u8>>>,
 }
@@ -33,7 +34,7 @@ pub fn Layout.parse(header: [u8]) -> Layout fails Problem {
   claim if fails problem { is_header_problem(problem, cells_of(header)) }
 
   names = split_cells(header)
-  var positions: [Size?; 10] = [none; 10]
+  var positions: [Size?; 11] = [none; 11]
   for at, name in names {
     invariant has_good_names(names, at)
     invariant every column: Column {

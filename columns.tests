@@ -7,12 +7,13 @@ test "columns may come in any order, among any that are ignored" {
   layout = Layout.parse("_time, pop, pop_data, cycle, push, push_data, _time, refused, full ,_")
   expect layout.width == 10
   expect Column.all.map(column => layout.position(column))
-    == [3, 4, 7, 5, 1, none, 2, none, 8, none]
+    == [3, none, 4, 7, 5, 1, none, 2, none, 8, none]
 }
 
 test "the leftmost unknown or repeated name is reported, before any that's missing" {
   expect problem_in("cycle,push,ful,push") == `unknown column "ful"`
   expect problem_in("cycle,push,push,ful") == `repeated column "push"`
+  expect problem_in("reset,cycle,reset") == `repeated column "reset"`
   expect problem_in("Cycle") == `unknown column "Cycle"`
   expect problem_in("cycle,push,push_data,pop,pop_data,") == `unknown column ""`
 }

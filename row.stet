@@ -89,6 +89,9 @@ fn popped_value(pop_data: [u8]?) -> Hex fails Problem {
 
 // Reads the cells in the order of their columns, as far as the first bad one.
 fn fill(edit event: Event<Hex>, cells: Cells) fails Problem {
+  event.reset = cells.bit(:reset) == true
+  if event.reset { return }
+
   if cells.bit(:push) == true {
     is_refused = cells.bit(:refused) == true
     pushed = value(:push_data, cells.required(:push_data))

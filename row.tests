@@ -1,7 +1,8 @@
-const every_column = "cycle,push,refused,push_data,pop,underflow,pop_data,empty,full,count"
+const all_but_reset = "cycle,push,refused,push_data,pop,underflow,pop_data,empty,full,count"
+const every_column = "cycle,reset,push,refused,push_data,pop,underflow,pop_data,empty,full,count"
 
 // Reads a line whose pop, if it has one, takes the line's own value.
-fn event_on(line: Str, header: Str = every_column) -> Event<Hex> {
+fn event_on(line: Str, header: Str = all_but_reset) -> Event<Hex> {
   layout = Layout.parse(header)
   cells = Cells.parse(layout, 2, line)
   var row = Row.read(cells)
@@ -10,7 +11,7 @@ fn event_on(line: Str, header: Str = every_column) -> Event<Hex> {
   row.event
 }
 
-fn problem_on(line: Str, header: Str = every_column) -> Text? {
+fn problem_on(line: Str, header: Str = all_but_reset) -> Text? {
   _ = event_on(line, header) catch problem { return "{problem}" }
   none
 }
@@ -42,10 +43,15 @@ test "a cell that isn't read may hold anything" {
   expect problem_on("7,0,0,0,1,1,{junk},0,0,0") is none
 }
 
+test "a reset's other cells aren't read" {
+  rest = ",{each("x", "", "0", "1")}".repeat(9)
+  expect event_on("7,1{rest}", every_column) == Event { cycle: 7, reset: true }
+}
+
 test "the first bad cell in the table's order is reported, whatever the line's order" {
-  good = ["7", "1", "1", "a", "1", "0", "a", "0", "0", "0"]
-  first = each(0..10)
-  cells = List.filled_by(10, at => if at < first { good[at] } else { "z" })
+  good = ["7", "0", "1", "1", "a", "1", "0", "a", "0", "0", "0"]
+  first = each(0..11)
+  cells = List.filled_by(11, at => if at < first { good[at] } else { "z" })
   header = every_column.split(',').list().reversed().join(",")
   expect problem_on(cells.reversed().join(","), header) == "{Column.all[first].name} is \"z\""
 }
@@ -53,6 +59,7 @@ test "the first bad cell in the table's order is reported, whatever the line's o
 test "a bit is 0 or 1 and nothing else" {
   cell = each("", "2", "01", "00", "x", "true", "1 1")
   expect problem_on("7,{cell},0,0,0,0,0,0,0,0") == "push is \"{cell}\""
+  expect problem_on("7,{cell},0,0,0,0,0,0,0,0,0", every_column) == "reset is \"{cell}\""
 }
 
 test "a decimal is digits alone, up to 2^63 - 1" {
@@ -74,7 +81,7 @@ test "the wrong number of cells comes before any bad one" {
 }
 
 test "a missing value comes before a bad flag" {
-  layout = Layout.parse(every_column)
+  layout = Layout.parse(all_but_reset)
   var row = Row.read(Cells.parse(layout, 2, "7,0,0,0,1,0,a,x,0,0"))
   row.supply(none)
   expect row.problem == :missing_value

@@ -1,4 +1,5 @@
-// Checks captures as an importer does. In these, H is the usual header and ` / ` ends a line.
+// Checks captures as an importer does. In these, H is the usual header, R is that with a `reset`
+// column, and ` / ` ends a line.
 
 import fifoscore {
   CaptureChecker, Hex, Mismatch, Mode, allow_cycle_repeats, check_capture, strict,
@@ -6,10 +7,12 @@ import fifoscore {
 }
 
 const usual_header = "cycle,push,push_data,pop,pop_data"
+const reset_header = "cycle,reset,push,push_data,pop,pop_data"
 
 // Returns the printed answer, which has to be the same however the lines end and are given.
 fn checked(capture: Str, capacity: Size = 2, mode: Mode = strict, latency: Size = 0) -> Text {
-  lines = capture.replace("H", usual_header).split_text(" / ").map(line => Text(line))
+  text = capture.replace("H", usual_header).replace("R", reset_header)
+  lines = text.split_text(" / ").map(line => Text(line))
   answer = check_capture(capacity, lines.join("\n"), mode, latency)
   for ending in ["", "\n", "\r\n"] {
     var checker = CaptureChecker.new(capacity, mode, latency)
@@ -184,4 +187,59 @@ test "a very wide value or cell is printed in full" {
 test "no cell or name can break or overwrite an answer's line" (junk: List<u8>) {
   before = each("", "{usual_header}\n1,0,x,1,")
   expect "{check_capture(2, concat([before, junk]))}".bytes.all(byte => byte >= ' ')
+}
+
+const begins_in_reset =
+  "R,empty / 0,1,x,xx,x,xx,x / 1,1,x,xx,x,xx,x / 2,0,1,07,0,xx,1 / 3,0,0,xx,1,07,0"
+
+test "a capture may begin in reset, while its signals are unknown" {
+  expect checked(begins_in_reset)
+    == "passed: 4 events, peak occupancy 1 at cycle 2, 0 left in the queue"
+}
+
+test "a reset pushes nothing, has no flags to check and leaves the queue empty" {
+  start = "R,count / 1,0,1,07,0,xx,0 / 2,0,1,08,0,xx,1 / 3,1,1,09,0,xx,5"
+  expect checked("{start} / 4,0,1,0a,0,xx,0")
+    == "passed: 4 events, peak occupancy 2 at cycle 2, 1 left in the queue, 2 values dropped by reset"
+  expect checked("{start} / 4,0,1,0a,0,xx,2")
+    == "FAILED: line 5, cycle 4 (event 3): the count was 2; the model held []"
+}
+
+test "a value from before a reset can't be popped after it" {
+  expect checked("R / 1,0,1,07,0,xx / 2,1,0,xx,0,xx / 3,0,1,08,0,xx / 4,0,0,xx,1,07")
+    == "FAILED: line 5, cycle 4 (event 3): a pop returned 0x7, which isn't the oldest value; the model held [0x8]"
+}
+
+test "a reset needs a good bit, a good cycle and the right number of cells" {
+  expect checked("R / 1,x,x,xx,0,xx") == `UNREADABLE: line 2: reset is "x"`
+  expect checked("R / x,1,0,xx,0,xx") == `UNREADABLE: line 2: cycle is "x"`
+  expect checked("R / 1,1") == "UNREADABLE: line 2: expected 6 cells, found 2"
+  expect checked("R") == "UNREADABLE: the capture has no events"
+}
+
+test "the counts cover the whole capture, and dropped values come last" {
+  expect checked("R,underflow / 1,0,1,07,1,xx,1 / 2,1,x,xx,x,xx,x", mode: tolerate_underflow())
+    == "passed: 2 events, peak occupancy 1 at cycle 1, 0 left in the queue, 1 underflow tolerated, 1 value dropped by reset"
+}
+
+test "a cycle count that a reset clears has gone back" {
+  expect checked("R / 5,0,1,07,0,xx / 6,1,x,xx,x,xx / 0,0,1,08,0,xx")
+    == "FAILED: line 4, cycle 0 (event 2): the trace goes back from cycle 6; the model held []"
+}
+
+test "with a latency, a reset awaits no value" {
+  reset = each("0,1,x,xx,x,xx", "0,1,0,xx,1,xx")
+  expect checked("R / {reset} / 1,0,1,07,0,xx / 2,0,0,xx,1,xx / 3,0,0,xx,0,07", latency: 1)
+    == "passed: 4 events, peak occupancy 1 at cycle 1, 0 left in the queue"
+}
+
+test "a pop still needs its value if that's due in a reset, or after one" {
+  start = "R / 1,0,1,07,0,xx / 2,0,1,08,1,xx / 3,1,x,xx,x,xx"
+  due = "{start} / 4,{each(0, 1)},0,xx,0"
+  expect checked("{due},07", latency: 2)
+    == "passed: 4 events, peak occupancy 1 at cycle 1, 0 left in the queue, 1 value dropped by reset"
+  expect checked("{due},08", latency: 2)
+    == "FAILED: line 3, cycle 2 (event 1): a pop returned 0x8, which isn't the oldest value; the model held [0x7]"
+  expect checked("{due},xx", latency: 2) == `UNREADABLE: line 3: pop_data is "xx"`
+  expect checked(start, latency: 2) == "UNREADABLE: line 3: the pop's value is missing"
 }
