@@ -4,7 +4,8 @@ import ./columns { Column }
 import ./hex { Hex }
 import ./verdict { Mismatch, Summary, Verdict, as_item }
 
-// The numbers are those of lines, from 1. A capture with no events has no line to name.
+// The numbers are those of lines, from 1. A capture with no events, or only resets, has no line to
+// name.
 pub type Answer = passed(Summary) | failed(Int, Mismatch<Hex>) | unreadable(Int?, Problem)
 
 // Why a capture is unreadable.
@@ -19,6 +20,8 @@ pub type Problem =
   // No line gives the value of a pop that returned one as good.
   | missing_value
   | no_events
+  // Every event is a reset.
+  | never_leaves_reset
 
 // Returns the line that the answer names, if there is one.
 pub fn Answer.line(self) -> Int? {
@@ -50,6 +53,7 @@ Problem is Shown {
       :bad_cell(column, cell) => "{column.name} is {as_item(cell)}"
       :missing_value => "the pop's value is missing"
       :no_events => "the capture has no events"
+      :never_leaves_reset => "the capture never leaves reset"
     }
   }
 }

@@ -24,6 +24,8 @@ pub type Backlog {
   // Whether the last of those rows has a cycle that the scoreboard will refuse. No later line can
   // then be the first problem, so none is kept, and a stuck cycle counter can't fill the memory.
   is_closed: Bool = false,
+  // Whether an event that isn't a reset has been replayed.
+  has_left_reset: Bool = false,
   // Every event line that it has been given. Only proofs have this.
   pub readonly lines: ProofOnly<List<Line>> = proof_only([]),
 }
@@ -100,7 +102,8 @@ pub fn Backlog.answer_at_end(self) -> Answer {
 
   // A mismatch would have settled the answer already.
   :passed(summary) = @board.verdict() else never
-  if summary.events == 0 { :unreadable(none, :no_events) } else { :passed(summary) }
+  if summary.events == 0 { return :unreadable(none, :no_events) }
+  if @has_left_reset { :passed(summary) } else { :unreadable(none, :never_leaves_reset) }
 }
 
 fn Backlog.keep(edit self, cells: Cells) {
@@ -156,5 +159,6 @@ fn Backlog.replay_first(edit self) -> Answer? {
   row = @rows.pop_front() else never
   if row.problem is some(problem) { return :unreadable(row.line, problem) }
   @board.observe(row.event)
+  if not row.event.reset { @has_left_reset = true }
   if @board.verdict() is :failed(mismatch) { :failed(row.line, mismatch) } else { none }
 }

@@ -205,6 +205,10 @@ pub spec fn reads_as(lines: [Line], latency: Int, events: [Event<Hex>]) -> Bool 
   }
 }
 
+pub spec fn are_all_resets(lines: [Line]) -> Bool {
+  every line in lines { is_one(line, :reset) }
+}
+
 // Whether this is the answer for these event lines, of which the first are read as these events.
 pub spec fn answers_lines(
   answer: Answer,
@@ -216,7 +220,7 @@ pub spec fn answers_lines(
   next = events.size
   reads_as(lines, latency, events) and match answer {
     :passed(summary) => next == lines.size
-      and next > 0
+      and not are_all_resets(lines)
       and is_correct(design, events)
       and summarizes(summary, design, events)
     :failed(number, mismatch) => is_first_mismatch(mismatch, design, events)
@@ -226,6 +230,8 @@ pub spec fn answers_lines(
       and next < lines.size
       and number == lines[next].number
       and is_line_problem(problem, lines[next], popped_at(lines, latency, next))
+    :unreadable(none, :never_leaves_reset) =>
+      next == lines.size and next > 0 and are_all_resets(lines) and is_correct(design, events)
     :unreadable(none, problem) => lines.size == 0 and problem == :no_events
   }
 }

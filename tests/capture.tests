@@ -243,3 +243,30 @@ test "a pop still needs its value if that's due in a reset, or after one" {
   expect checked("{due},xx", latency: 2) == `UNREADABLE: line 3: pop_data is "xx"`
   expect checked(start, latency: 2) == "UNREADABLE: line 3: the pop's value is missing"
 }
+
+test "a capture that never leaves reset doesn't pass, and names no line" {
+  expect checked("R / 0,1,x,xx,x,xx / 1,1,1,07,0,xx", latency: each(0, 1))
+    == "UNREADABLE: the capture never leaves reset"
+  expect check_capture(2, "{reset_header}\n0,1,x,x,x,x") == :unreadable(none, :never_leaves_reset)
+}
+
+test "one idle event is enough to leave reset, wherever it comes" {
+  expect checked(each("R / 0,1,x,xx,x,xx / 1,0,0,xx,0,xx", "R / 0,0,0,xx,0,xx / 1,1,x,xx,x,xx"))
+    == "passed: 2 events, peak occupancy 0, 0 left in the queue"
+}
+
+test "any other problem comes before never leaving reset" {
+  expect checked("R / 0,1,x,xx,x,xx / 0,1,x,xx,x,xx")
+    == "FAILED: line 3, cycle 0 (event 1): the trace repeats this cycle; the model held []"
+  expect checked("R / 0,1,x,xx,x,xx / 1,1") == "UNREADABLE: line 3: expected 6 cells, found 2"
+}
+
+test "a capture that's in reset so far can still leave it" {
+  lines = begins_in_reset.replace("R", reset_header).split_text(" / ").map(line => Text(line))
+  var checker = CaptureChecker.new(2)
+  for line in lines[..3] { checker.add_line(line) }
+  expect "{checker.answer()}" == "UNREADABLE: the capture never leaves reset"
+  for line in lines[3..] { checker.add_line(line) }
+  expect "{checker.answer()}"
+    == "passed: 4 events, peak occupancy 1 at cycle 2, 0 left in the queue"
+}
