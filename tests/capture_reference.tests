@@ -1,4 +1,4 @@
-// Compares a capture's answers with a plain version, which is written from the ticket's words. It
+// Compares a capture's answers with a plain version, which is written from the tickets' words. It
 // has the whole text, looks ahead for each value, and gives `replay` events that it builds by hand.
 
 import fifoscore {
@@ -7,7 +7,8 @@ import fifoscore {
 }
 
 const known = [
-  "cycle", "push", "refused", "push_data", "pop", "underflow", "pop_data", "empty", "full", "count",
+  "cycle", "reset", "push", "refused", "push_data", "pop", "underflow", "pop_data", "empty", "full",
+  "count",
 ]
 
 type Unreadable { why: Text }
@@ -70,6 +71,8 @@ fn line_in_cycle(names: [Text], later: [Text], due: Int) -> Line {
 fn plain_event(names: [Text], text: Str, later: [Text], latency: Int) -> Event<Number> {
   line = by_name(names, text)
   var event = Event<Number> { cycle: number(line, "cycle") }
+  if is_set(line, "reset") { return Event { cycle: event.cycle, reset: true } }
+
   if is_set(line, "push") {
     is_refused = is_set(line, "refused")
     pushed = Number { value: number(line, "push_data", 16) }
@@ -116,6 +119,7 @@ fn plain_answer(capacity: Size, lines: [Text], mode: Mode, latency: Int) -> Text
   }
 
   if events.is_empty() { return "UNREADABLE: the capture has no events" }
+  if events.all(event => event.reset) { return "UNREADABLE: the capture never leaves reset" }
   "{replay(capacity, events, mode)}"
 }
 
@@ -133,20 +137,33 @@ type Small = Int where 0 <= it <= 3
 data Stimulus { push: Small?, pop: Bool }
 type Stimuli = List<Stimulus> where it.size <= 12
 
+// The positions of the stimuli that a reset comes before. They wrap around.
+type Resets = List<u8> where it.size <= 3
+
 fn bit(is_on: Bool) -> Text {
   if is_on { "1" } else { "0" }
 }
 
 // Returns the cells that a testbench would print for a correct queue, with the header first.
-fn captured(capacity: Size, stimuli: [Stimulus], latency: Size) -> List<List<Text>> {
-  var model = Model<Small>.new(capacity)
-  var events = stimuli.map(stimulus => model.drive(stimulus.push, stimulus.pop))
+fn captured(capacity: Size, stimuli: [Stimulus], resets: [u8], latency: Size) -> List<List<Text>> {
+  var model = Model<Small>.new(capacity), events = List<Event<Small>>()
+  for at, stimulus in stimuli {
+    // A reset's line shows the signals of a busy queue, which mustn't be read.
+    for _ in 0..resets.count(position => position % stimuli.size == at) {
+      events.push(Event { ..model.drive(stimulus.push, stimulus.pop), reset: true })
+      model = Model<Small>.new(capacity)
+    }
+
+    events.push(model.drive(stimulus.push, stimulus.pop))
+  }
+
   for _ in 0..=latency { events.push(model.drive()) }
 
   var table: List<List<Text>> = [known.map(name => Text(name))]
   for at, event in events {
     table.push([
-      "{event.cycle + 2}",
+      "{at + 2}",
+      bit(event.reset),
       bit(event.push is not none),
       bit(event.push is some(:refused(_))),
       if event.push is some(:accepted(value) | :refused(value)) {
@@ -178,9 +195,10 @@ fn mode_for(may_underflow: Bool, may_repeat: Bool) -> Mode {
 test "a correct queue's capture passes, with the plain version's summary" (
   capacity: Small,
   stimuli: Stimuli,
+  resets: Resets,
   latency: Small,
 ) {
-  lines = captured(capacity, stimuli, latency).map(cells => cells.join(","))
+  lines = captured(capacity, stimuli, resets, latency).map(cells => cells.join(","))
   expect check_capture(capacity, lines.join("\n"), strict, latency) is :passed(_)
   expect_agreement(capacity, lines, strict, latency)
 }
@@ -226,12 +244,13 @@ fn damaged(take table: List<List<Text>>, damages: [Damage]) -> List<Text> {
 test "a damaged capture gets the plain version's answer after every line" (
   capacity: Small,
   stimuli: Stimuli,
+  resets: Resets,
   latency: Small,
   damages: Damages,
   may_underflow: Bool,
   may_repeat: Bool,
 ) {
-  lines = damaged(captured(capacity, stimuli, latency), damages)
+  lines = damaged(captured(capacity, stimuli, resets, latency), damages)
   expect_agreement(capacity, lines, mode_for(may_underflow, may_repeat), latency)
 }
 
@@ -244,6 +263,18 @@ test "pops that wait together get the plain version's answer, however their cycl
     "cycle,push,push_data,pop,pop_data", "0,1,7,0,x", "1,1,8,0,x", "3,0,x,1,x",
   ]
   for _ in 0..3 { lines.push("{each(1..=5)},{kinds[each(0..3)]}") }
+  expect "{check_capture(2, lines.join("\n"), mode, latency)}"
+    == plain_answer(2, lines, mode, latency)
+}
+
+test "resets among pops that wait get the plain version's answer, however their cycles run" {
+  latency = each(1, 2)
+  mode = each(strict, allow_cycle_repeats())
+  kinds = ["0,0,x,1,7", "1,x,x,1,7", "1,x,x,x,x"]
+  var lines: List<Text> = [
+    "cycle,reset,push,push_data,pop,pop_data", "0,0,1,7,0,x", "1,0,1,7,0,x", "3,0,0,x,1,x",
+  ]
+  for _ in 0..3 { lines.push("{each(2..=5)},{kinds[each(0..3)]}") }
   expect "{check_capture(2, lines.join("\n"), mode, latency)}"
     == plain_answer(2, lines, mode, latency)
 }
