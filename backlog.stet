@@ -30,6 +30,7 @@ pub type Backlog {
   pub readonly lines: ProofOnly<List<Line>> = proof_only([]),
 }
   claim @design().may_repeat_cycle == @mode.allows_cycle_repeats
+  claim @has_left_reset == any event in @events() { not event.reset }
 
 pub spec fn Backlog.design(self) -> Design { @board.design() }
 

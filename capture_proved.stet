@@ -15,8 +15,8 @@ import ./fifoscore {
 }
 import ./hex { is_hex }
 import ./rules {
-  Design, is_correct, is_first_mismatch, is_right_verdict, may_follow, pop_count, pushed,
-  repeat_count, summarizes,
+  Design, drop_count, is_correct, is_first_mismatch, is_right_verdict, may_follow, pop_count,
+  pushed, repeat_count, summarizes, underflow_count,
 }
 
 // A capture passes only if it has events, and every event line was understood.

@@ -119,6 +119,7 @@ pub type Scoreboard<T: Key + Copy + Owned> {
 }
   // The model counts the events, so if that count can't overflow then nor can these.
   where summary.underflows <= queue.cycle and summary.cycle_repeats <= queue.cycle
+  claim @summary.dropped + @queue.contents().size <= @queue.cycle
   claim if @mismatch is some(mismatch) {
     is_first_mismatch(mismatch, @design(), @observed)
   } else {
@@ -201,6 +202,7 @@ fn advance<T: Key + Copy + Owned>(
   is_repeat: Bool,
 ) {
   require summary.underflows <= queue.cycle, summary.cycle_repeats <= queue.cycle
+  proved require summary.dropped + queue.contents().size <= queue.cycle
   claim summary.underflows <= queue.cycle and summary.cycle_repeats <= queue.cycle
 
   if event.reset {

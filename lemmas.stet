@@ -20,7 +20,11 @@ pub proof fn contents_follow<T: Copy>(
   spec kept = if event.pop is some(:returned(_)) { held[1..] } else { held }
 
   require leaves(before, held), may_follow(design, before, event)
-  require identical(next, if event.push is some(:accepted(value)) { kept + [value] } else { kept })
+  require if event.reset {
+    next.size == 0
+  } else {
+    identical(next, if event.push is some(:accepted(value)) { kept + [value] } else { kept })
+  }
 
   claim leaves(before + [event], next)
 }

@@ -8,22 +8,38 @@ import ./verdict { Fault, Mismatch, Summary, Verdict }
 // The queue that a trace is judged against.
 pub spec data Design { capacity: Int, may_underflow: Bool, may_repeat_cycle: Bool }
 
-// Every value that the queue accepted, in order.
+// Every value that the queue has accepted since its last reset, in order.
 pub spec fn pushed<T: Copy>(events: [Event<T>]) -> [T] {
-  claim result.size == events.count(event => event.push is some(:accepted(_)))
+  claim result.size <= events.size
 
   last = events.last() else return []
+  if last.reset { return [] }
   earlier = pushed(events[..events.size - 1])
   if last.push is some(:accepted(value)) { earlier + [value] } else { earlier }
 }
 
-// How many pops returned a value as good.
+// How many pops have returned a value as good since the last reset.
 pub spec fn pop_count<T: Copy>(events: [Event<T>]) -> Int {
-  events.count(event => event.pop is some(:returned(_)))
+  claim result >= 0
+
+  last = events.last() else return 0
+  if last.reset { return 0 }
+  pop_count(events[..events.size - 1]) + if last.pop is some(:returned(_)) { 1 } else { 0 }
 }
 
 pub spec fn occupancy<T: Copy>(events: [Event<T>]) -> Int {
   pushed(events).size - pop_count(events)
+}
+
+// How many values were waiting when a reset came, over all of the resets.
+pub spec fn drop_count<T: Copy>(events: [Event<T>]) -> Int {
+  last = events.last() else return 0
+  before = events[..events.size - 1]
+  drop_count(before) + if last.reset { occupancy(before) } else { 0 }
+}
+
+pub spec fn underflow_count<T: Copy>(events: [Event<T>]) -> Int {
+  events.count(event => not event.reset and event.pop is some(:underflow(_)))
 }
 
 // How many events have the cycle of the event before them.
@@ -65,7 +81,7 @@ pub spec fn may_follow<T: Copy>(design: Design, before: [Event<T>], event: Event
     some(:refused(_)) => held == design.capacity
   }
 
-  is_in_order and flags_match and pop_is_right and push_is_right
+  is_in_order and (event.reset or (flags_match and pop_is_right and push_is_right))
 }
 
 pub spec fn is_correct<T: Copy>(design: Design, events: [Event<T>]) -> Bool {
@@ -92,8 +108,9 @@ pub spec fn is_peak_cycle<T: Copy>(events: [Event<T>], peak: Int, peak_cycle: In
 pub spec fn summarizes<T: Copy>(summary: Summary, design: Design, events: [Event<T>]) -> Bool {
   summary.events == events.size
     and summary.remaining == occupancy(events)
-    and summary.underflows == events.count(event => event.pop is some(:underflow(_)))
+    and summary.underflows == underflow_count(events)
     and summary.cycle_repeats == repeat_count(events)
+    and summary.dropped == drop_count(events)
     and peaks_at(events, summary.peak)
     and is_peak_cycle(events, summary.peak, summary.peak_cycle)
     and summary.peak <= design.capacity
@@ -110,6 +127,7 @@ pub spec fn has_fault<T: Copy>(
   match fault {
     :earlier_than(cycle) => before.last()?.cycle == cycle and event.cycle < cycle
     :repeated_cycle => before.last()?.cycle == event.cycle and not design.may_repeat_cycle
+    _ if event.reset => false
     :wrong_empty(flag) => event.empty == flag and flag != (held == 0)
     :wrong_full(flag) => event.full == flag and flag != (held == design.capacity)
     :wrong_count(count) => event.count == count and count != held

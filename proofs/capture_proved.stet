@@ -28,8 +28,8 @@ spec fn tally_alike(a: [Event<Hex>], b: [Event<Hex>]) -> Bool {
   identical(pushed(a), pushed(b))
     and pop_count(a) == pop_count(b)
     and repeat_count(a) == repeat_count(b)
-    and a.count(event => event.pop is some(:underflow(_)))
-      == b.count(event => event.pop is some(:underflow(_)))
+    and underflow_count(a) == underflow_count(b)
+    and drop_count(a) == drop_count(b)
     and a.last()?.cycle == b.last()?.cycle
 }
 
