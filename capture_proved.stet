@@ -6,8 +6,8 @@ must be proved
 part proofs/capture_proved
 
 import ./capture_rules {
-  Line, answers_lines, cell_in, cycle_of, event_lines, has_bad_header, is_line_problem, is_one,
-  is_right_answer, is_understood, popped_at, reads_as, shows, spells,
+  Line, answers_lines, are_all_resets, cell_in, cycle_of, event_lines, has_bad_header,
+  is_line_problem, is_one, is_right_answer, is_understood, popped_at, reads_as, shows, spells,
 }
 import ./fifoscore {
   Answer, CaptureChecker, Event, Hex, Latency, Mismatch, Mode, Problem, Summary, Verdict,
@@ -19,54 +19,65 @@ import ./rules {
   pushed, repeat_count, summarizes, underflow_count,
 }
 
-// A capture passes only if it has events, and every event line was understood.
+// A capture passes only if it leaves reset, and every event line was understood.
 pub proof fn pass_understood_every_line(capacity: Size, text: [u8], mode: Mode, latency: Latency) {
   spec lines = event_lines(text.line_list())
 
   claim if check_capture(capacity, text, mode, latency) returns :passed(summary) {
     summary.events == lines.size
-      and lines.size > 0
+      and (any line in lines { not is_one(line, :reset) })
       and every at, line in lines { is_understood(line, popped_at(lines, latency, at)) }
   }
 }
 
-// No bad pop gets through. In a pass, the nth good pop has a line at just its latency whose
-// `pop_data` is hex, and is the number that the nth accepted push had on an earlier line. This goes
-// by the cells, and not by events or the search for a value, so it would catch a slip in those.
+// No bad pop gets through. In a pass, the nth good pop since the last reset has a line at just its
+// latency whose `pop_data` is hex, and is the number that the nth accepted push since that reset
+// had on an earlier line. This goes by the cells, and not by events or the search for a value, so
+// it would catch a slip in those.
 pub proof fn pass_checked_every_pop(
   capacity: Size,
   text: [u8],
   mode: Mode,
   latency: Latency,
+  start: Size,
   at: Size,
 ) {
   spec lines = event_lines(text.line_list())
 
-  require at < lines.size, is_good_pop(lines[at])
+  require is_stretch(lines, start, at), at < lines.size, is_good_pop(lines[at])
 
   claim if check_capture(capacity, text, mode, latency) returns :passed(_) {
-    delivers_oldest(lines, latency, at)
+    delivers_oldest(lines, latency, start, at)
   }
 
   spec design = mode.design(capacity)
   prove every seen: ProofOnly<List<Event<Hex>>> {
     if seen.size == lines.size and reads_as(lines, latency, seen) and is_correct(design, seen) {
-      delivers_oldest(lines, latency, at)
+      delivers_oldest(lines, latency, start, at)
     }
   } by {
-    correct_delivers_oldest(design, lines, latency, seen, at)
+    correct_delivers_oldest(design, lines, latency, seen, start, at)
   }
 }
 
-spec fn is_good_pop(line: Line) -> Bool { is_one(line, :pop) and not is_one(line, :underflow) }
+// Whether these lines come at the start or just after a reset, and none of them is one.
+spec fn is_stretch(lines: [Line], start: Int, end: Int) -> Bool {
+  0 <= start <= end <= lines.size
+    and (start == 0 or is_one(lines[start - 1], :reset))
+    and every at in start..end { not is_one(lines[at], :reset) }
+}
+
+spec fn is_good_pop(line: Line) -> Bool {
+  not is_one(line, :reset) and is_one(line, :pop) and not is_one(line, :underflow)
+}
 
 spec fn is_accepted(line: Line) -> Bool { is_one(line, :push) and not is_one(line, :refused) }
 
-spec fn delivers_oldest(lines: [Line], latency: Int, at: Int) -> Bool {
-  require 0 <= at < lines.size
+spec fn delivers_oldest(lines: [Line], latency: Int, start: Int, at: Int) -> Bool {
+  require 0 <= start <= at < lines.size
 
-  nth = lines[..at].count(line => is_good_pop(line))
-  push = lines[..at].filter(line => is_accepted(line)).get(nth) else return false
+  nth = lines[start..at].count(line => is_good_pop(line))
+  push = lines[start..at].filter(line => is_accepted(line)).get(nth) else return false
   sent = cell_in(push, :push_data) else return false
   cycle = cycle_of(lines[at]) else return false
   any source in at..lines.size {
@@ -108,9 +119,11 @@ pub proof fn capture_agrees_with_replay(
   }
 }
 
-// Whether the answer is this verdict, with a mismatch's line added.
+// Whether the answer is this verdict, with a mismatch's line added. Only a capture has to leave
+// reset.
 spec fn is_verdict(answer: Answer, verdict: Verdict<Hex>, lines: [Line]) -> Bool {
   match verdict {
+    :passed(_) if are_all_resets(lines) => answer == :unreadable(none, :never_leaves_reset)
     :passed(summary) => answer == :passed(summary)
     :failed(mismatch) => answer is :failed(number, found)
       and found == mismatch

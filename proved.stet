@@ -14,6 +14,14 @@ spec fn strict_design(capacity: Int) -> Design {
   Design { capacity, may_underflow: false, may_repeat_cycle: false }
 }
 
+// Whether these events come at the start or just after a reset, and none of them is one. A trace
+// with no resets is one such stretch.
+spec fn is_stretch<T: Copy>(events: [Event<T>], start: Int, end: Int) -> Bool {
+  0 <= start <= end <= events.size
+    and (start == 0 or events[start - 1].reset)
+    and every at in start..end { not events[at].reset }
+}
+
 // Any trace produced by driving the model passes.
 pub fn replay_driven<T: Key + Copy + Owned>(
   capacity: Size,
@@ -35,7 +43,8 @@ pub fn replay_driven<T: Key + Copy + Owned>(
   replay(capacity, events, mode)
 }
 
-// The nth pop has to return the nth value that was accepted, whatever else is in the trace.
+// Counting from the last reset, the nth pop has to return the nth value that was accepted, whatever
+// else is in the trace.
 pub proof fn wrong_value_fails<T: Key + Copy + Owned>(
   capacity: Size,
   mode: Mode,
@@ -43,7 +52,7 @@ pub proof fn wrong_value_fails<T: Key + Copy + Owned>(
   at: Size,
   value: T,
 ) {
-  require at < events.size, events[at].pop == :returned(value)
+  require at < events.size, not events[at].reset, events[at].pop == :returned(value)
   require pushed(events[..at]).get(pop_count(events[..at])) != value
 
   claim if replay(capacity, events, mode) returns verdict {
@@ -57,7 +66,8 @@ pub proof fn empty_pop_fails_by_default<T: Key + Copy + Owned>(
   events: [Event<T>],
   at: Size,
 ) {
-  require at < events.size, events[at].pop is not none, occupancy(events[..at]) == 0
+  require at < events.size, not events[at].reset, events[at].pop is not none
+  require occupancy(events[..at]) == 0
 
   claim if replay(capacity, events) returns verdict {
     verdict is :failed(mismatch) and mismatch.index <= at
@@ -78,9 +88,9 @@ pub proof fn replay_is_strict_by_default<T: Key + Copy + Owned>(
 pub fn observe_by_default<T: Key + Copy + Owned>(capacity: Size, events: [Event<T>]) -> Verdict<T> {
   claim is_right_verdict(result, strict_design(capacity), events)
   claim if result is :passed(summary) {
-    summary.underflows == 0
-      and summary.cycle_repeats == 0
-      and every at, event in events { event.pop is none or occupancy(events[..at]) > 0 }
+    summary.underflows == 0 and summary.cycle_repeats == 0 and every at, event in events {
+      event.reset or event.pop is none or occupancy(events[..at]) > 0
+    }
   }
 
   var board = Scoreboard<T>.new(capacity)
@@ -112,11 +122,12 @@ pub proof fn pass_hides_nothing_in_a_cycle<T: Key + Copy + Owned>(
   capacity: Size,
   mode: Mode,
   events: [Event<T>],
+  start: Size,
   at: Size,
 ) {
-  require not mode.allows_cycle_repeats, at < events.size
+  require not mode.allows_cycle_repeats, start <= at, is_stretch(events, start, at + 1)
 
-  spec held = held_before(events, events[at].cycle)
+  spec held = held_before(events[start..], events[at].cycle)
 
   claim if replay(capacity, events, mode) returns :passed(_) {
     (events[at].pop is not some(:returned(_)) or held > 0)
@@ -124,7 +135,9 @@ pub proof fn pass_hides_nothing_in_a_cycle<T: Key + Copy + Owned>(
   }
 
   spec design = mode.design(capacity)
-  if is_correct(design, events) { held_before_is_occupancy(design, events, at, events.size) }
+  if is_correct(design, events) {
+    held_before_is_occupancy(design, events, start, at, events.size)
+  }
 }
 
 spec fn held_before<T: Copy>(events: [Event<T>], cycle: Int) -> Int {
@@ -141,15 +154,21 @@ proof fn cycles_rise<T: Copy>(design: Design, events: [Event<T>], earlier: Int, 
   if earlier < later - 1 { cycles_rise(design, events, earlier, later - 1) }
 }
 
-// Of the first n events, those in an earlier cycle than this one's are just those before it.
-proof fn held_before_is_occupancy<T: Copy>(design: Design, events: [Event<T>], at: Int, n: Int) {
+// Of the events up to the nth, those in an earlier cycle than this one's are just those before it.
+proof fn held_before_is_occupancy<T: Copy>(
+  design: Design,
+  events: [Event<T>],
+  start: Int,
+  at: Int,
+  n: Int,
+) {
   require is_correct(design, events), not design.may_repeat_cycle
-  require 0 <= at < events.size, 0 <= n <= events.size
+  require is_stretch(events, start, at), at < events.size, start <= n <= events.size
 
-  claim held_before(events[..n], events[at].cycle) == occupancy(events[..min(n, at)])
+  claim held_before(events[start..n], events[at].cycle) == occupancy(events[..min(n, at)])
 
-  if n > 0 {
-    held_before_is_occupancy(design, events, at, n - 1)
+  if n > start {
+    held_before_is_occupancy(design, events, start, at, n - 1)
 
     // The last of them has an earlier cycle if it comes before this one, and otherwise it doesn't.
     if n - 1 < at { cycles_rise(design, events, n - 1, at) }
@@ -164,7 +183,7 @@ pub proof fn only_flagged_empty_pops_are_excused<T: Key + Copy + Owned>(
   events: [Event<T>],
   at: Size,
 ) {
-  require at < events.size, events[at].pop is not none
+  require at < events.size, not events[at].reset, events[at].pop is not none
 
   claim if replay(capacity, events, mode) returns :passed(_) {
     (events[at].pop is some(:underflow(_))) == (occupancy(events[..at]) == 0)
@@ -200,38 +219,57 @@ pub proof fn pass_stays_in_bounds<T: Key + Copy + Owned>(
   capacity: Size,
   mode: Mode,
   events: [Event<T>],
+  start: Size,
   n: Size,
 ) {
-  require n <= events.size
+  require is_stretch(events, start, n)
 
-  spec accepted = events[..n].count(event => event.push is some(:accepted(_)))
-  spec returned = events[..n].count(event => event.pop is some(:returned(_)))
+  spec accepted = events[start..n].count(event => event.push is some(:accepted(_)))
+  spec returned = events[start..n].count(event => event.pop is some(:returned(_)))
 
   claim if replay(capacity, events, mode) returns :passed(summary) {
     0 <= accepted - returned <= summary.peak <= capacity
   }
 
   spec design = mode.design(capacity)
+  counts_from_reset(events, start, n)
   prove accepted - returned == occupancy(events[..n])
   prove if n > 0 and is_correct(design, events) { occupancy(events[..n]) >= 0 }
 }
 
-// No trace passes whose pops skip, repeat, invent or reorder a value. This uses nothing from
-// rules.stet, so it would catch a slip there.
+proof fn counts_from_reset<T: Copy>(events: [Event<T>], start: Int, end: Int) {
+  require is_stretch(events, start, end)
+
+  claim pushed(events[..end]).size
+    == events[start..end].count(event => event.push is some(:accepted(_)))
+  claim pop_count(events[..end])
+    == events[start..end].count(event => event.pop is some(:returned(_)))
+
+  if end > start { counts_from_reset(events, start, end - 1) }
+}
+
+// No trace passes whose pops skip, repeat, invent or reorder a value between two resets. This uses
+// nothing from rules.stet, so it would catch a slip there.
 pub proof fn pass_delivers_in_order<T: Key + Copy + Owned>(
   capacity: Size,
   mode: Mode,
   events: [Event<T>],
+  start: Size,
+  end: Size,
 ) {
-  spec sent = events.filter_map(event => accepted_value(event))
-  spec received = events.filter_map(event => returned_value(event))
+  require is_stretch(events, start, end)
+
+  spec sent = events[start..end].filter_map(event => accepted_value(event))
+  spec received = events[start..end].filter_map(event => returned_value(event))
 
   claim if replay(capacity, events, mode) returns :passed(summary) {
-    received.size + summary.remaining == sent.size and received == sent[..received.size]
+    received.size <= sent.size
+      and received == sent[..received.size]
+      and (end < events.size or received.size + summary.remaining == sent.size)
   }
 
   spec design = mode.design(capacity)
-  if is_correct(design, events) { correct_delivers_in_order(design, events) }
+  if is_correct(design, events) { correct_delivers_in_order(design, events, start, end) }
 }
 
 spec fn accepted_value<T: Copy>(event: Event<T>) -> T? {
@@ -242,35 +280,42 @@ spec fn returned_value<T: Copy>(event: Event<T>) -> T? {
   if event.pop is some(:returned(value)) { value } else { none }
 }
 
-proof fn correct_delivers_in_order<T: Copy>(design: Design, events: [Event<T>]) {
-  require is_correct(design, events)
+proof fn correct_delivers_in_order<T: Copy>(
+  design: Design,
+  events: [Event<T>],
+  start: Int,
+  end: Int,
+) {
+  require is_correct(design, events), is_stretch(events, start, end)
 
-  claim identical(events.filter_map(event => accepted_value(event)), pushed(events))
-  claim occupancy(events) >= 0
+  spec so_far = events[..end]
+
+  claim identical(events[start..end].filter_map(event => accepted_value(event)), pushed(so_far))
+  claim occupancy(so_far) >= 0
   claim identical(
-    events.filter_map(event => returned_value(event)),
-    pushed(events)[..pop_count(events)],
+    events[start..end].filter_map(event => returned_value(event)),
+    pushed(so_far)[..pop_count(so_far)],
   )
 
-  if events.size > 0 { correct_delivers_in_order(design, events[..events.size - 1]) }
+  if end > start { correct_delivers_in_order(design, events, start, end - 1) }
 }
 
 // Generic code is proved for each type that it's called with. So this calls every promise above,
 // and through them the whole package, and the functions below call it with each kind of value.
 fn keep_promises<T: Key + Copy + Owned>(run: Run<T>) {
-  Run { capacity, mode, stimuli, events, at } = run
+  Run { capacity, mode, stimuli, events, start, at } = run
   _ = replay_driven(capacity, mode, stimuli)
   _ = observe_by_default(capacity, events)
 
   // No proof needs these steps, but without them their lemmas would be proved for Int alone.
   proof {
     replay_is_strict_by_default(capacity, events)
-    pass_delivers_in_order(capacity, mode, events)
     pass_that_excused_nothing_is_strict(capacity, mode, events)
-    if at < events.size {
-      pass_stays_in_bounds(capacity, mode, events, at)
+    if is_stretch(events, start, at) and at < events.size and not events[at].reset {
+      pass_delivers_in_order(capacity, mode, events, start, at)
+      pass_stays_in_bounds(capacity, mode, events, start, at)
       if not mode.allows_cycle_repeats {
-        pass_hides_nothing_in_a_cycle(capacity, mode, events, at)
+        pass_hides_nothing_in_a_cycle(capacity, mode, events, start, at)
         if at > 0 { pass_repeats_no_cycle(capacity, mode, events, 0, at) }
       }
 
@@ -293,6 +338,7 @@ pub data Run<T> {
   mode: Mode,
   stimuli: List<Stimulus<T>>,
   events: List<Event<T>>,
+  start: Size,
   at: Size,
 }
 

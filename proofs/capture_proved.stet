@@ -94,6 +94,15 @@ proof fn follows_verdict(
   claim is_verdict(answer, verdict, lines)
 
   match verdict {
+    :passed(_) if are_all_resets(lines) => one_answer(
+      answer,
+      :unreadable(none, :never_leaves_reset),
+      design,
+      latency,
+      lines,
+      seen,
+      events,
+    )
     :passed(summary) => one_answer(answer, :passed(summary), design, latency, lines, seen, events)
     :failed(mismatch) => {
       so_far = events[..mismatch.index + 1]
@@ -158,19 +167,27 @@ proof fn one_answer_for_text(
   if not has_bad_header(texts) { one_answer(x, y, design, latency, event_lines(texts), a, b) }
 }
 
-// The first few events have the pushes and pops that their lines show.
-proof fn events_follow_cells(lines: [Line], latency: Int, events: [Event<Hex>], count: Int) {
-  require reads_as(lines, latency, events), 0 <= count <= events.size
+// Since their last reset, the first few events have the pushes and pops that their lines show.
+proof fn events_follow_cells(
+  lines: [Line],
+  latency: Int,
+  events: [Event<Hex>],
+  start: Int,
+  count: Int,
+) {
+  require reads_as(lines, latency, events), is_stretch(lines, start, count), count <= events.size
 
-  spec pushes = lines[..count].filter(line => is_accepted(line))
+  spec pushes = lines[start..count].filter(line => is_accepted(line))
 
-  claim pop_count(events[..count]) == lines[..count].count(line => is_good_pop(line))
+  claim pop_count(events[..count]) == lines[start..count].count(line => is_good_pop(line))
   claim pushed(events[..count]).size == pushes.size
   claim every nth, push in pushes {
     spells(cell_in(push, :push_data), pushed(events[..count])[nth])
   }
 
-  if count > 0 { events_follow_cells(lines, latency, events, count - 1) }
+  if count > start {
+    events_follow_cells(lines, latency, events, start, count - 1)
+  }
 }
 
 proof fn correct_delivers_oldest(
@@ -178,12 +195,13 @@ proof fn correct_delivers_oldest(
   lines: [Line],
   latency: Int,
   events: [Event<Hex>],
+  start: Int,
   at: Int,
 ) {
   require reads_as(lines, latency, events), is_correct(design, events)
-  require 0 <= at < events.size, is_good_pop(lines[at])
+  require is_stretch(lines, start, at), at < events.size, is_good_pop(lines[at])
 
-  claim delivers_oldest(lines, latency, at)
+  claim delivers_oldest(lines, latency, start, at)
 
-  events_follow_cells(lines, latency, events, at)
+  events_follow_cells(lines, latency, events, start, at)
 }
