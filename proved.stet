@@ -5,7 +5,8 @@ must be proved
 
 import ./fifoscore { Event, Mode, Model, Scoreboard, Verdict, replay }
 import ./rules {
-  Design, is_correct, is_right_verdict, leaves, occupancy, pop_count, pushed, repeat_count,
+  Design, drop_count, is_correct, is_right_verdict, leaves, occupancy, pop_count, pushed,
+  repeat_count,
 }
 
 pub data Stimulus<T> { push: T?, pop: Bool }
@@ -300,6 +301,67 @@ proof fn correct_delivers_in_order<T: Copy>(
   if end > start { correct_delivers_in_order(design, events, start, end - 1) }
 }
 
+// After a reset, only values pushed since that reset can be popped as good. It needn't be the last
+// reset before the pop.
+pub proof fn pass_pops_nothing_from_before_a_reset<T: Key + Copy + Owned>(
+  capacity: Size,
+  mode: Mode,
+  events: [Event<T>],
+  reset_at: Size,
+  at: Size,
+  value: T,
+) {
+  require reset_at < at < events.size, events[reset_at].reset
+  require not events[at].reset, events[at].pop == :returned(value)
+
+  claim if replay(capacity, events, mode) returns :passed(_) {
+    any since in reset_at + 1..at {
+      not events[since].reset and events[since].push == :accepted(value)
+    }
+  }
+
+  pushed_since_reset(events, reset_at, at)
+}
+
+proof fn pushed_since_reset<T: Copy>(events: [Event<T>], reset_at: Int, end: Int) {
+  require 0 <= reset_at < end <= events.size, events[reset_at].reset
+
+  claim every value in pushed(events[..end]) {
+    any since in reset_at + 1..end {
+      not events[since].reset and identical(accepted_value(events[since]), some(value))
+    }
+  }
+
+  if end > reset_at + 1 { pushed_since_reset(events, reset_at, end - 1) }
+}
+
+// A reset can't hide a lost value from the summary. Each value that went in was popped, is still
+// there or is counted as dropped, and only a reset drops any.
+pub proof fn pass_accounts_for_every_value<T: Key + Copy + Owned>(
+  capacity: Size,
+  mode: Mode,
+  events: [Event<T>],
+) {
+  claim if replay(capacity, events, mode) returns :passed(summary) {
+    never_popped(events) == summary.remaining + summary.dropped
+      and (summary.dropped == 0 or any event in events { event.reset })
+  }
+
+  drops_add_up(events)
+}
+
+spec fn never_popped<T: Copy>(events: [Event<T>]) -> Int {
+  events.count(event => not event.reset and event.push is some(:accepted(_)))
+    - events.count(event => not event.reset and event.pop is some(:returned(_)))
+}
+
+proof fn drops_add_up<T: Copy>(events: [Event<T>]) {
+  claim never_popped(events) == occupancy(events) + drop_count(events)
+  claim drop_count(events) == 0 or any event in events { event.reset }
+
+  if events.size > 0 { drops_add_up(events[..events.size - 1]) }
+}
+
 // Generic code is proved for each type that it's called with. So this calls every promise above,
 // and through them the whole package, and the functions below call it with each kind of value.
 fn keep_promises<T: Key + Copy + Owned>(run: Run<T>) {
@@ -311,6 +373,7 @@ fn keep_promises<T: Key + Copy + Owned>(run: Run<T>) {
   proof {
     replay_is_strict_by_default(capacity, events)
     pass_that_excused_nothing_is_strict(capacity, mode, events)
+    pass_accounts_for_every_value(capacity, mode, events)
     if is_stretch(events, start, at) and at < events.size and not events[at].reset {
       pass_delivers_in_order(capacity, mode, events, start, at)
       pass_stays_in_bounds(capacity, mode, events, start, at)
@@ -322,6 +385,10 @@ fn keep_promises<T: Key + Copy + Owned>(run: Run<T>) {
       if events[at].pop is not none {
         only_flagged_empty_pops_are_excused(capacity, mode, events, at)
         if occupancy(events[..at]) == 0 { empty_pop_fails_by_default(capacity, events, at) }
+      }
+
+      if events[at].pop is some(:returned(value)) and start > 0 {
+        pass_pops_nothing_from_before_a_reset(capacity, mode, events, start - 1, at, value)
       }
 
       if events[at].pop is some(:returned(value))
