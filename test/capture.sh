@@ -55,8 +55,22 @@ long_capture 1 1 |
   echo 3,0,x,0,7
 } | expect_answer 1 'FAILED: line 4, cycle 2 (event 2): the trace repeats this cycle; the model held []'
 
+# The queue is reset in every other cycle.
+awk 'BEGIN {
+  print "cycle,reset,push,push_data,pop,pop_data"
+  for (cycle = 0; cycle < 10000000; cycle++) print cycle (cycle % 2 ? ",1,x,x,x,x" : ",0,1,7,0,x")
+}' | expect_answer 0 \
+  'passed: 10,000,000 events, peak occupancy 1 at cycle 0, 0 left in the queue, 5,000,000 values dropped by reset'
+
 # The whole text at once. With a deep queue and a long latency, a slow search would show.
 build 's/var checker = .*/text = io.read_stdin()/; /each_stdin_line/d; s/ { CaptureChecker }//
   s/checker.answer()/fifoscore.check_capture(100_001, text, latency: 100_000)/'
 long_capture 100000 100000 | expect_answer 0 \
   'passed: 10,000,000 events, peak occupancy 100000 at cycle 99999, 100000 left in the queue'
+
+# A deep queue is followed by a long reset, so a reset that's slow once it has been deep would show.
+awk 'BEGIN {
+  print "cycle,reset,push,push_data,pop,pop_data"
+  for (cycle = 0; cycle < 10000000; cycle++) print cycle (cycle < 100000 ? ",0,1,7,0,x" : ",1,x,x,x,x")
+}' | expect_answer 0 \
+  'passed: 10,000,000 events, peak occupancy 100000 at cycle 99999, 0 left in the queue, 100,000 values dropped by reset'
