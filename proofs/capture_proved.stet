@@ -138,10 +138,13 @@ proof fn one_answer(
   }
 
   same_judgments(design, a, b, both)
+
+  // If x stops at a line with a problem, y can't have read that line as an event.
   if x is :unreadable(some(_), p) {
     problem_is_not_understood(p, lines[a.size], popped_at(lines, latency, a.size))
   }
 
+  // Nor can x have read past y's.
   if y is :unreadable(some(_), q) {
     problem_is_not_understood(q, lines[b.size], popped_at(lines, latency, b.size))
   }
