@@ -38,11 +38,14 @@ An `Event<T>` is one clock edge. T is the type of the queue's values: an integer
 | Field | What was captured |
 |-|-|
 | `cycle` | The edge's number. Idle cycles can be left out, but a number that goes back is a mismatch, and so is one that repeats without your consent (below). |
+| `reset` | `true` if the queue was reset at this edge. The fields below are then ignored. |
 | `push` | `:accepted(value)` or `:refused(value)` |
 | `pop` | `:returned(value)`, or `:underflow(value)` if the design flagged the value as stale |
 | `empty`, `full`, `count` | The occupancy flags just **before** the edge. One that's left out isn't checked. |
 
-The queue starts empty, so start a new replay after a reset. A push and a pop in one event both see the queue from before the edge.
+The queue starts empty. A push and a pop in one event both see the queue from before the edge.
+
+**A reset,** such as `Event { cycle: 20, reset: true }`, throws away what the queue held. It counts as an event, and the peak and the other counts cover the whole trace. `summary.dropped` is how many values resets threw away, and if there were any, a pass ends with `, 2 values dropped by reset`. Cycle numbers have to keep rising through a reset, so use a count that your reset doesn't clear.
 
 **If your monitor logs pushes and pops on separate lines, join each edge's lines into one event.** Otherwise the replay fails with "the trace repeats this cycle". Don't consent to repeated cycles just to get past that: a pop that comes first would then hide a push on a full queue, and a push that comes first would hide a pop on an empty one.
 
@@ -84,6 +87,7 @@ If you have the whole text, call `check_capture(capacity, text)`. Both calls tak
 | Column | Holds | Read when |
 |-|-|-|
 | `cycle`, required | decimal | always |
+| `reset` | 0 or 1 | always |
 | `push`, required | 0 or 1 | always |
 | `refused` | 0 or 1 | `push` is 1 |
 | `push_data`, required | hex | `push` is 1 |
@@ -93,9 +97,11 @@ If you have the whole text, call `check_capture(capacity, text)`. Both calls tak
 | `empty`, `full` | 0 or 1 | always |
 | `count` | decimal | always |
 
-An absent `refused` or `underflow` means 0, and an absent `empty`, `full` or `count` isn't checked. Columns whose names begin with `_` are ignored, and a cell that isn't read may hold anything. Decimal is digits alone, up to 2^63 - 1. Hex is 0-9 and a-f in either case, unprefixed, of any width. A value is a `Hex`, which compares as a number and prints as `0xab` or `0x0`. `Hex.parse(digits)` makes one.
+A line whose `reset` is 1 is a reset. It needs a good `cycle` and the right number of cells, but none of the columns below `reset` is read for it, so they may be `x`.
 
-**Read latency** is 0 by default. With a latency of N above 0, a pop's `pop_data` comes from the first later line whose cycle is exactly N greater. All else comes from the pop's own line, which any problem with that value names. The value is missing if the capture first ends, passes that cycle, or has a line with a bad `cycle` or the wrong number of cells. So print that cycle's line even if it's idle.
+An absent `reset`, `refused` or `underflow` means 0, and an absent `empty`, `full` or `count` isn't checked. Columns whose names begin with `_` are ignored, and a cell that isn't read may hold anything. Decimal is digits alone, up to 2^63 - 1. Hex is 0-9 and a-f in either case, unprefixed, of any width. A value is a `Hex`, which compares as a number and prints as `0xab` or `0x0`. `Hex.parse(digits)` makes one.
+
+**Read latency** is 0 by default. With a latency of N above 0, a pop's `pop_data` comes from the first later line whose cycle is exactly N greater. All else comes from the pop's own line, which any problem with that value names. The value is missing if the capture first ends, passes that cycle, or has a line with a bad `cycle` or the wrong number of cells. So print that cycle's line even if it's idle. A reset doesn't cancel a pop that came before it, whose value is still needed even if it's due on a reset's line or after one.
 
 **Answers.** Lines are judged in order, each read before it's checked, and the first problem is the answer. `answer.line()` gives the line that it names, if any.
 
@@ -108,6 +114,7 @@ An absent `refused` or `underflow` means 0, and an absent `empty`, `full` or `co
 - `unknown column "ful"` or `repeated column "pop"`, for the leftmost such name, or else `missing column "pop"`, for the first in the table's order
 - `expected 5 cells, found 3`, or else `pop_data is "xx"` or `the pop's value is missing`, for the first bad cell in the table's order
 - `the capture has no events`, which has no line. A simulation that died doesn't pass.
+- `the capture never leaves reset`, which has no line either, if every event is a reset and there's no other problem
 
 **Memory.** A checker keeps the queue's contents, and not the text. While a pop waits for its value, it also keeps the events since that pop. There are about N of those with a latency of N, unless you've consented to repeated cycles, when it's as many as those N cycles have.
 
@@ -132,9 +139,11 @@ Each function is the only way to get its opt-out, and neither gives the other. A
 **Limits don't cover `test` blocks or .tests files.** If your suite is written as Stet tests, have it also expect `summary.underflows == 0` and `summary.cycle_repeats == 0`. Such a pass is a pass in strict mode, whichever mode was used.
 
 ## What's proved
-These are proved for every capacity and trace, and in every mode unless one is named.
+These are proved for every capacity and trace, and in every mode unless one is named. A reset has no push or pop, whatever its other fields hold.
 - Any trace produced by driving a new model passes, when it's replayed with that model's capacity.
 - A pop that returns, as good, anything other than the oldest remaining value fails the replay. So no trace passes whose pops skip, repeat, invent or reorder a value.
+- After a reset, only values pushed since that reset can be popped as good.
+- In a pass, each accepted value was popped, is still in the queue or is counted as dropped. With no resets, none is dropped.
 - The model's occupancy never exceeds its capacity or goes below zero, and nor does that of a trace that passes.
 - Unless underflow is tolerated, a pop on an empty queue fails. If it is, such a pop still fails if it isn't flagged, and so does a flagged pop on a queue that isn't empty.
 - Without consent to repeated cycles, no trace passes in which two events have the same cycle number. Nor does one in which a pop returns a value as good though the queue was empty before that cycle, or a push is accepted though it was full.
@@ -142,14 +151,14 @@ These are proved for every capacity and trace, and in every mode unless one is n
 - A trace that passes with no underflows and no cycle repeats would pass in strict mode too.
 - A replay passes exactly when every event's cycle, flags, pop and push are right, as rules.stet defines that without the model.
 - A mismatch is the first wrong event, with its cycle and the values that were then waiting. It names a fault that the event really has, with the value that the trace showed. If there are several, it's the first in the order that NOTES.md gives.
-- A summary's peak, the cycle that first reached it, and its counts of events, remaining values, underflows and cycle repeats are exact.
+- A summary's peak, the cycle that first reached it, and its counts of events, remaining values, dropped values, underflows and cycle repeats are exact.
 - Whenever a `Scoreboard` is asked, its verdict on the events so far meets the last three rules too. No call changes its capacity or its mode, or takes back a mismatch.
 - `replay`, `observe` and `drive` don't panic, apart from the limit on events below.
 
 These are proved for every capture's text, and every capacity, mode and latency. capture_rules.stet defines what a text means.
-- A capture passes only if it has an event, and every event line was understood.
-- In a pass, every value popped as good was read as hex from a line at just the latency, and is the number that was then oldest in the queue. Values are equal just when their numbers are, at any width.
-- A readable capture gets the verdict that `replay` gives its events in the same mode, with a mismatch's line added.
+- A capture passes only if it has an event that isn't a reset, and every event line was understood.
+- In a pass, every value popped as good was read as hex from a line at just the latency, and is the number that was oldest in the queue at that pop, of those pushed since the last reset. Values are equal just when their numbers are, at any width.
+- A readable capture gets the verdict that `replay` gives its events in the same mode, with a mismatch's line added. One that would pass with nothing but resets is unreadable instead.
 - Any other answer is the first problem, with its line, and the capture really has that problem.
 - Whenever a `CaptureChecker` is asked, its answer is that of `check_capture` on the text so far. Asking changes nothing.
 - With no mode given there's no opt-out, and with no latency it's 0.
@@ -157,8 +166,8 @@ These are proved for every capture's text, and every capacity, mode and latency.
 
 **Where the proofs stop.** They're made for each type of value, and this package makes them for Int, u8, u64, Text, `[u64; 8]`, `[u8; 16]`, `List<u8>` and one `data` record that holds an array. The code is the same for other types. To prove it for yours, put a claim on a function of your own that calls the package, as test/importer.sh does, and `stet prove` then proves the package's claims that yours relies on. The proofs assume std's claims and that memory doesn't run out, and can't tell whether a trace was captured faithfully.
 
-**A pass doesn't show that every value came out.** A design can lose or corrupt a value that's never popped, and still pass. So drain the queue before the trace ends, and check that the summary's `remaining` is 0.
+**A pass doesn't show that every value came out.** A design can lose or corrupt a value that's never popped, and still pass. So drain the queue before the trace ends, and check that the summary's `remaining` is 0. A value that a reset drops is never checked either, so see that `dropped` is what you expect.
 
-**Only tested:** the printed text, `answer.line()`, the names and order of a capture's columns, that an importer can forbid each opt-out, and that traces of 100 million cycles and captures of ten million lines go through.
+**Only tested:** the printed text, `answer.line()`, the names and order of a capture's columns, that answers without resets are just what they were before resets were added, that an importer can forbid each opt-out, and that traces of 100 million cycles and captures of ten million lines go through.
 
 **Checked at run time:** that a capacity or a latency isn't negative, where your code passes it, that a model or a scoreboard counts at most 2^63 - 1 events, and that a capture has at most that many lines. Those limits are the two calls of `panic` that `stet add` reports, and are 292 years away at a billion a second. The package has no unproved guards.
