@@ -113,7 +113,7 @@ An absent `reset`, `refused` or `underflow` means 0, and an absent `empty`, `ful
 
 - `unknown column "ful"` or `repeated column "pop"`, for the leftmost such name, or else `missing column "pop"`, for the first in the table's order
 - `expected 5 cells, found 3`, or else `pop_data is "xx"` or `the pop's value is missing`, for the first bad cell in the table's order
-- `the capture has no events`, which has no line. A simulation that died doesn't pass.
+- `the capture has no events`, which has no line. So a simulation that died before its first event doesn't pass, though one that died later can.
 - `the capture never leaves reset`, which has no line either, if every event is a reset and there's no other problem
 
 **Memory.** A checker keeps the queue's contents, and not the text. While a pop waits for its value, it also keeps the events since that pop. There are about N of those with a latency of N, unless you've consented to repeated cycles, when it's as many as those N cycles have.
@@ -128,7 +128,7 @@ A replay is strict by default, so any pop on an empty queue fails, and so does a
 
 For both, pass `fifoscore.tolerate_underflow().plus(fifoscore.allow_cycle_repeats())`.
 
-`allow_cycle_repeats()` is your consent to split an edge in two. Events that share a cycle are then replayed in order, and each sees what the one before it left. For a push while full, give the pop and then the push. For a value that falls through, give the push first, and that value then counts toward the peak. Either way, put the edge's flags on the first event alone. Split only the edges where the design is meant to do that, and keep the rest joined. A cycle that goes back still fails.
+`allow_cycle_repeats()` is your consent to split an edge in two. Events that share a cycle are then replayed in order, and each sees what the one before it left. For a push while full, give the pop and then the push. For a value that falls through, give the push first, and that value then counts toward the peak. Either way, put the edge's flags on the first event alone. If a capture has flag columns, they're checked on both lines, so the second line's flags have to describe the queue after the first. Split only the edges where the design is meant to do that, and keep the rest joined. A cycle that goes back still fails.
 
 Each function is the only way to get its opt-out, and neither gives the other. A sign-off suite forbids either or both in its package.stet, and a program that uses a forbidden one then doesn't build:
 
@@ -139,35 +139,39 @@ Each function is the only way to get its opt-out, and neither gives the other. A
 **Limits don't cover `test` blocks or .tests files.** If your suite is written as Stet tests, have it also expect `summary.underflows == 0` and `summary.cycle_repeats == 0`. Such a pass is a pass in strict mode, whichever mode was used.
 
 ## What's proved
-These are proved for every capacity and trace, and in every mode unless one is named. A reset has no push or pop, whatever its other fields hold.
+**Traces.** These are proved for every capacity and trace, and in every mode unless one is named. A reset has no push, pop or flags to check, whatever its other fields hold.
 - Any trace produced by driving a new model passes, when it's replayed with that model's capacity.
-- A pop that returns, as good, anything other than the oldest remaining value fails the replay. So no trace passes whose pops skip, repeat, invent or reorder a value.
+- A pop that returns, as good, anything other than the oldest remaining value fails the replay. So no trace passes whose pops skip, repeat, invent or reorder a value, other than by skipping those that a reset dropped.
 - After a reset, only values pushed since that reset can be popped as good.
 - In a pass, each accepted value was popped, is still in the queue or is counted as dropped. With no resets, none is dropped.
 - The model's occupancy never exceeds its capacity or goes below zero, and nor does that of a trace that passes.
-- Unless underflow is tolerated, a pop on an empty queue fails. If it is, such a pop still fails if it isn't flagged, and so does a flagged pop on a queue that isn't empty.
+- A pop on an empty queue fails, unless it's flagged as an underflow and the mode tolerates that. A flagged pop on a queue that isn't empty always fails.
 - Without consent to repeated cycles, no trace passes in which two events have the same cycle number. Nor does one in which a pop returns a value as good though the queue was empty before that cycle, or a push is accepted though it was full.
 - `tolerate_underflow()` and `allow_cycle_repeats()` each give their own opt-out and not the other, and `plus` gives just those of its two modes. `replay` and `Scoreboard.new` have neither if they're given no mode.
 - A trace that passes with no underflows and no cycle repeats would pass in strict mode too.
 - A replay passes exactly when every event's cycle, flags, pop and push are right, as rules.stet defines that without the model.
 - A mismatch is the first wrong event, with its cycle and the values that were then waiting. It names a fault that the event really has, with the value that the trace showed. If there are several, it's the first in the order that NOTES.md gives.
 - A summary's peak, the cycle that first reached it, and its counts of events, remaining values, dropped values, underflows and cycle repeats are exact.
-- Whenever a `Scoreboard` is asked, its verdict on the events so far meets the last three rules too. No call changes its capacity or its mode, or takes back a mismatch.
-- `replay`, `observe` and `drive` don't panic, apart from the limit on events below.
+- The three rules just above also hold for a `Scoreboard`'s verdict on the events so far, whenever it's asked. No call changes its capacity or its mode, or takes back a mismatch.
+- `replay`, `observe` and `drive` don't panic, except to report too many events (below).
 
-These are proved for every capture's text, and every capacity, mode and latency. capture_rules.stet defines what a text means.
+**Captures.** These are proved for every capture's text, and every capacity, mode and latency. capture_rules.stet defines what a text means.
 - A capture passes only if it has an event that isn't a reset, and every event line was understood.
-- In a pass, every value popped as good was read as hex from a line at just the latency, and is the number that was oldest in the queue at that pop, of those pushed since the last reset. Values are equal just when their numbers are, at any width.
+- In a pass, every good pop's value was read as hex, from a line whose cycle is the pop's plus the latency. It's the oldest value that was waiting at that pop, of those pushed since the last reset.
+- Values are compared as numbers, at any width.
 - A readable capture gets the verdict that `replay` gives its events in the same mode, with a mismatch's line added. One that would pass with nothing but resets is unreadable instead.
 - Any other answer is the first problem, with its line, and the capture really has that problem.
-- Whenever a `CaptureChecker` is asked, its answer is that of `check_capture` on the text so far. Asking changes nothing.
+- A `CaptureChecker` that's given whole lines has the answer of `check_capture` on the text so far, whenever it's asked. Asking changes nothing.
 - With no mode given there's no opt-out, and with no latency it's 0.
-- `check_capture`, `add_line` and `answer` don't panic, apart from the limits below.
+- `check_capture`, `add_line` and `answer` don't panic, except to report too many events or lines (below).
 
-**Where the proofs stop.** They're made for each type of value, and this package makes them for Int, u8, u64, Text, `[u64; 8]`, `[u8; 16]`, `List<u8>` and one `data` record that holds an array. The code is the same for other types. To prove it for yours, put a claim on a function of your own that calls the package, as test/importer.sh does, and `stet prove` then proves the package's claims that yours relies on. The proofs assume std's claims and that memory doesn't run out, and can't tell whether a trace was captured faithfully.
+**Where the proofs stop.** The rules for traces are proved one type of value at a time, here for Int, u8, u64, Text, `[u64; 8]`, `[u8; 16]`, `List<u8>` and one `data` record that holds an array. Other types run the same code. To prove it for yours, put a claim on a function of your own that calls the package, as test/importer.sh does. `stet prove` then proves the package's claims that yours relies on. The proofs assume that Stet's standard library keeps its claims, and that memory doesn't run out.
 
-**A pass doesn't show that every value came out.** A design can lose or corrupt a value that's never popped, and still pass. So drain the queue before the trace ends, and check that the summary's `remaining` is 0. A value that a reset drops is never checked either, so see that `dropped` is what you expect.
+**What a pass doesn't show**
+- That every value came out. A design can lose or corrupt a value that's never popped, and still pass. So drain the queue before the trace ends, and check that the summary's `remaining` is 0. A value that a reset drops is never checked either, so see that `dropped` is what you expect.
+- That the trace is whole, or was captured faithfully. A capture that's cut short is judged on the lines that it has, and any line that begins with `#` is skipped. So check that the simulation finished, and that `events` is what you expect.
+- That the design spent long out of reset. One event that isn't a reset is enough for a capture, even an idle one.
 
-**Only tested:** the printed text, `answer.line()`, the names and order of a capture's columns, that answers without resets are just what they were before resets were added, that an importer can forbid each opt-out, and that traces of 100 million cycles and captures of ten million lines go through.
+**Only tested:** reading standard input in the program above, the printed text, `answer.line()`, the names and order of a capture's columns, that answers without resets are just what they were before resets were added, that an importer can forbid each opt-out, and that traces of 100 million cycles and captures of ten million lines go through.
 
-**Checked at run time:** that a capacity or a latency isn't negative, where your code passes it, that a model or a scoreboard counts at most 2^63 - 1 events, and that a capture has at most that many lines. Those limits are the two calls of `panic` that `stet add` reports, and are 292 years away at a billion a second. The package has no unproved guards.
+**Checked at run time:** a capacity or a latency mustn't be negative, which is checked where your code passes it. A trace may have at most 2^63 - 1 events, and a capture that many lines, which would take 292 years at a billion a second. Those two limits are the calls of `panic` that `stet add` reports. That they don't come sooner isn't proved, and is only tested to the sizes above. The package has no unproved guards.
