@@ -1,5 +1,35 @@
 # Reviews
 
+## 2027-01-07, a second look after resets
+**One bug found.**
+
+### Bug: a program that checks a trace can't be released
+**Input.** In an empty folder, put `stet 55` in package.stet, and run `stet add PATH/TO/fifoscore hw/fifoscore`. Save README.md's first example, unchanged, as src/main.stet. Run `stet release`.
+
+**Right answer.** It writes out/main. SPEC.md asks for a package that other programs import, and README.md says that it has no unproved guards. The same steps pass with the package as it was before resets (eda62a7).
+
+**What it did.** It exited with 1, and built nothing:
+
+    deps/hw.fifoscore/fifoscore.stet:209:5: error: unproved: This arithmetic may overflow, and `must only panic explicitly` covers it. This is in package `hw/fifoscore`. Its author needs to fix it.
+
+- Programs that call `replay`, or use a `Scoreboard`, were refused alike for each type that I tried: Int, u8, u64, Text, `[u64; 8]` and `Hex`. Their traces had no resets.
+- It doesn't help to pass `--thorough`, to run `stet prove deps` first, or to put a claim on the caller.
+- If another package calls `replay`, then `stet add` of that package prints the same error and `NOT READY`, and exits with 3. A program that uses it can't be released either.
+- The example passes `stet check`, `build`, `test` and `prove`, and its build prints the right verdict. Programs that use only `check_capture`, `CaptureChecker` or `Model` are released, and so is demo/main.stet inside this project.
+
+### What I tried
+All of it went through programs that import the package, and nothing else went wrong.
+- Releasing importers, as above, and proving an importer's claim for six more types of value.
+- Some 25 types of value, such as variants, trees, i128, Chars, Decimals, boxes and records that print themselves. Floats, Sets and Maps don't build.
+- 20,000 captures from a correct queue, half of them then spoiled, through libraries built for Python, JavaScript and Wasm. Their cycles crossed 2^31, 2^32 and 2^53, or neared 2^63. The three agreed, and each unspoiled capture got its known answer.
+- Time and memory for ten million events at a depth of 100,000, in plain, `--dev` and `--debug` builds (at most 12 s and 32 MB). Also a million events inside a `test`, and a thousand scoreboards in a Map.
+- Four tasks that share a scoreboard, and copies of a checker made while a pop waits for its value.
+- Getting a forbidden opt-out by another package, a provider, a task, a stored function, a type's `text`, `Bytes`, `stet run`, another kind of build or a misspelled ban. None builds.
+- The greatest capacity, one above it, and a negative capacity and latency. The last three stop at the caller's line.
+
+### For the owner to decide
+1. **Arrays of several megabytes can run out of stack.** With a 1080p frame as the value, `[u8; 6220800]`, a loop of `board.observe(model.drive(push: frame, pop: …))` stops with "The recursion is too deep", on a stack of 8 MB. The same loop passes with values of 1 MB. I didn't count it as a bug, since it stops loudly, README.md assumes that memory doesn't run out, and a `List<u8>` can hold such a value.
+
 ## 2027-01-07, after resets were added
 **No bug found.**
 
