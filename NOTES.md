@@ -25,6 +25,7 @@ The ticket for resets leaves these open. Each has the answer that keeps the rule
 17. A reset empties the queue. It has no push, pop or flags, whatever its other cells or fields hold, so rules 2, 4 and 5 find nothing in it to check.
 18. After a reset, only values pushed since that reset can be popped as good.
 19. Resets change no answer for a trace that has none, or for a capture with no `reset` column.
+20. The package never keeps a program that builds with it from being released, whichever calls and type of value it uses.
 
 ## Other rules
 - A capacity may be 0. That queue is both empty and full.

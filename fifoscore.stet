@@ -117,9 +117,11 @@ pub type Scoreboard<T: Key + Copy + Owned> {
   // Every event that it has been given. Only proofs have this, so it takes no memory.
   pub readonly observed: ProofOnly<List<Event<T>>> = proof_only([]),
 }
-  // The model counts the events, so if that count can't overflow then nor can these.
-  where summary.underflows <= queue.cycle and summary.cycle_repeats <= queue.cycle
-  claim @summary.dropped + @queue.contents().size <= @queue.cycle
+  // The model counts the events, so if that count can't overflow then nor can these. It has to be
+  // a `where`, since an importer's release won't use a type's claims for a guard in generic code.
+  where summary.underflows <= queue.cycle
+    and summary.cycle_repeats <= queue.cycle
+    and summary.dropped + queue.occupancy() <= queue.cycle
   claim if @mismatch is some(mismatch) {
     is_first_mismatch(mismatch, @design(), @observed)
   } else {
@@ -202,8 +204,9 @@ fn advance<T: Key + Copy + Owned>(
   is_repeat: Bool,
 ) {
   require summary.underflows <= queue.cycle, summary.cycle_repeats <= queue.cycle
-  proved require summary.dropped + queue.contents().size <= queue.cycle
+  require summary.dropped + queue.occupancy() <= queue.cycle
   claim summary.underflows <= queue.cycle and summary.cycle_repeats <= queue.cycle
+  claim summary.dropped + queue.occupancy() <= queue.cycle
 
   if event.reset {
     summary.dropped += queue.occupancy()

@@ -12,7 +12,7 @@ pub type Model<T: Key + Copy + Owned> {
   claim 0 <= @values.size <= @capacity
 
 pub fn Model.new(capacity: Size) -> Model<T> {
-  claim result.capacity == capacity and result.cycle == 0 and result.contents().size == 0
+  claim result.capacity == capacity and result.cycle == 0 and result.occupancy() == 0
 
   Model { capacity, values: Deque() }
 }
@@ -58,6 +58,7 @@ pub fn Model.drive(edit self, take push: T? = none, pop: Bool = false) -> Event<
   claim @capacity == old @capacity and result.cycle == old @cycle and @cycle == old @cycle + 1
   claim result.empty == (before.size == 0) and result.full == not has_room
   claim result.count == before.size
+  claim @occupancy() <= (old self).occupancy() + 1
   claim if pop and before.size > 0 {
     result.pop == :returned(before[0])
   } else {
@@ -88,7 +89,7 @@ pub fn Model.drive(edit self, take push: T? = none, pop: Bool = false) -> Event<
 // Runs one clock edge in reset, which throws away every value.
 internal fn Model.reset(edit self) {
   claim never panics except [out_of_cycles]
-  claim @capacity == old @capacity and @cycle == old @cycle + 1 and @contents().size == 0
+  claim @capacity == old @capacity and @cycle == old @cycle + 1 and @occupancy() == 0
 
   @values.clear()
   @cycle = @cycle.checked_add(1) else out_of_cycles()
