@@ -160,6 +160,54 @@ test "a cycle may repeat before a value comes, but only with consent" {
     == "passed: 4 events, peak occupancy 1 at cycle 1, 1 left in the queue, 1 cycle repeat allowed"
 }
 
+const second_pop = "a second pop in one cycle has no value of its own"
+
+test "with a latency, a second pop in one cycle is unreadable, unless the first is wrong" {
+  mode = each(strict, allow_cycle_repeats())
+  start = "H / 1,1,7,0,x / 2,1,7,0,x / 3,0,x,1,x / 3,0,x,1,x"
+  expect checked("{start} / 4,0,x,0,7 / 4,0,x,0,9", mode: mode, latency: 1)
+    == "UNREADABLE: line 5: {second_pop}"
+  expect checked("{start} / 4,0,x,0,6 / 4,0,x,0,9", mode: mode, latency: 1)
+    == "FAILED: line 4, cycle 3 (event 2): a pop returned 0x6, which isn't the oldest value; the model held [0x7, 0x7]"
+  expect checked(start, mode: mode, latency: 1) == "UNREADABLE: line 4: the pop's value is missing"
+}
+
+test "a good design isn't blamed for a second pop in one cycle" {
+  capture = "H / 1,1,7,0,x / 2,1,8,0,x / 3,0,x,1,x / 3,0,x,1,x / 4,0,x,0,7 / 4,0,x,0,8"
+  expect checked(capture, mode: allow_cycle_repeats(), latency: 1)
+    == "UNREADABLE: line 5: {second_pop}"
+}
+
+test "with no latency, each pop in a cycle has its own line's value" {
+  expect checked("H / 1,1,7,0,x / 2,1,8,0,x / 3,0,x,1,7 / 3,0,x,1,8", mode: allow_cycle_repeats())
+    == "passed: 4 events, peak occupancy 2 at cycle 2, 0 left in the queue, 1 cycle repeat allowed"
+}
+
+test "a second pop's problem takes the place of pop_data in the table's order" {
+  start = "H,underflow,count / 1,1,7,0,x,0,0 / 2,0,x,1,x,0,1"
+  end = "3,0,x,0,7,0,0"
+  expect checked("{start} / 2,0,x,1,x,z,z / {end}", latency: 1)
+    == `UNREADABLE: line 4: underflow is "z"`
+  expect checked("{start} / 2,0,x,1,x,0,z / {end}", latency: 1)
+    == "UNREADABLE: line 4: {second_pop}"
+}
+
+test "a pop is a cycle's second whatever comes between, until the cycle changes" {
+  mode = allow_cycle_repeats()
+  start = "R / 1,0,1,7,0,x / 2,0,0,x,1,x"
+  between = each("2,0,0,x,0,x", "2,1,x,x,x,x", "# 2")
+  expect checked("{start} / {between} / 2,0,0,x,1,x / 4,0,0,x,0,7", mode: mode, latency: 2)
+    == "UNREADABLE: line 5: {second_pop}"
+  expect checked("{start} / 3,0,0,x,0,x / 2,0,0,x,1,x / 4,0,0,x,0,7", mode: mode, latency: 2)
+    == "FAILED: line 5, cycle 2 (event 3): the trace goes back from cycle 3; the model held []"
+}
+
+test "a flagged underflow may share its cycle with a good pop, before it or after" {
+  capture = "H,underflow / 1,1,7,1,x,1 / 1,0,x,1,x,0 / 1,0,x,1,x,1 / 2,0,x,0,7,0"
+  expect checked(capture, mode: tolerate_underflow().plus(allow_cycle_repeats()), latency: 1)
+    == "passed: 4 events, peak occupancy 1 at cycle 1, 0 left in the queue, 2 underflows tolerated, 2 cycle repeats allowed"
+}
+
 test "a pop whose cycle goes back has its value read first, even ahead of an earlier pop's" {
   start = "H / 1,1,07,0,xx / 5,0,xx,1,xx / 2,0,xx,1,xx"
   expect checked("{start} / 4,0,xx,0,00 / 7,0,xx,0,07", latency: 2)
