@@ -60,6 +60,25 @@ pub proof fn pass_checked_every_pop(
   }
 }
 
+// No value is left unread because another stood in for it. In a pass, no two good pops were checked
+// against the same line.
+pub proof fn pass_shared_no_value(
+  capacity: Size,
+  text: [u8],
+  mode: Mode,
+  latency: Latency,
+  earlier: Size,
+  later: Size,
+) {
+  spec lines = event_lines(text.line_list())
+
+  require earlier < later < lines.size, is_good_pop(lines[earlier]), is_good_pop(lines[later])
+
+  claim if check_capture(capacity, text, mode, latency) returns :passed(_) {
+    value_line(lines, latency, earlier) != value_line(lines, latency, later)
+  }
+}
+
 // Whether these lines come at the start or just after a reset, and none of them is one.
 spec fn is_stretch(lines: [Line], start: Int, end: Int) -> Bool {
   0 <= start <= end <= lines.size
@@ -79,14 +98,18 @@ spec fn delivers_oldest(lines: [Line], latency: Int, start: Int, at: Int) -> Boo
   nth = lines[start..at].count(line => is_good_pop(line))
   push = lines[start..at].filter(line => is_accepted(line)).get(nth) else return false
   sent = cell_in(push, :push_data) else return false
-  cycle = cycle_of(lines[at]) else return false
-  any source in at..lines.size {
-    cycle_of(lines[source]) is some(shown)
-      and shown == cycle + latency
-      and cell_in(lines[source], :pop_data) is some(received)
-      and is_hex(received)
-      and value_of_digits(received, 16) == value_of_digits(sent, 16)
-  }
+  source = value_line(lines, latency, at) else return false
+  cell_in(lines[source], :pop_data) is some(received)
+    and is_hex(received)
+    and value_of_digits(received, 16) == value_of_digits(sent, 16)
+}
+
+// The position of the first line, from a pop's own on, whose cycle is the pop's plus the latency.
+spec fn value_line(lines: [Line], latency: Int, at: Int) -> Int? {
+  require 0 <= at < lines.size
+
+  due = (try cycle_of(lines[at])) + latency
+  at + try lines[at..].find_where(line => cycle_of(line) is some(cycle) and cycle == due)
 }
 
 // A readable capture gets the verdict that its events would get if they were built by hand.
