@@ -26,6 +26,7 @@ The ticket for resets leaves these open. Each has the answer that keeps the rule
 18. After a reset, only values pushed since that reset can be popped as good.
 19. Resets change no answer for a trace that has none, or for a capture with no `reset` column.
 20. The package never keeps a program that builds with it from being released, whichever calls and type of value it uses.
+21. In a pass, each good pop was checked against a value of its own, from a line that gave no other pop its value.
 
 ## Other rules
 - A capacity may be 0. That queue is both empty and full.
@@ -40,4 +41,4 @@ The ticket for resets leaves these open. Each has the answer that keeps the rule
 - Column names are case-sensitive, and an empty one is unknown. A name is repeated where it appears the second time. Names that begin with `_` may repeat.
 - A cell that holds 0 or 1 is just that digit, so `01` is bad. A decimal may have leading zeros.
 - A problem quotes its cell or name without the spaces around it, and with a Text's escapes, so a printed answer is one line too. A byte that isn't UTF-8 prints as U+FFFD.
-- A line can give a waiting pop its value even if its own other cells are bad, or its event is wrong. Pops that share a cycle get the same value.
+- A line can give a waiting pop its value even if its own other cells are bad, or its event is wrong.

@@ -103,6 +103,8 @@ An absent `reset`, `refused` or `underflow` means 0, and an absent `empty`, `ful
 
 **Read latency** is 0 by default. With a latency of N above 0, a pop's `pop_data` comes from the first later line whose cycle is exactly N greater. All else comes from the pop's own line, which any problem with that value names. The value is missing if the capture first ends, passes that cycle, or has a line with a bad `cycle` or the wrong number of cells. So print that cycle's line even if it's idle. A reset doesn't cancel a pop that came before it, whose value is still needed even if it's due on a reset's line or after one.
 
+**With a latency above 0, a cycle can have only one good pop,** in every mode, since a capture can't say which late value is whose. A good pop is unreadable if another has come since the cycle number last changed, even with a reset between them. A flagged underflow isn't a good pop.
+
 **Answers.** Lines are judged in order, each read before it's checked, and the first problem is the answer. `answer.line()` gives the line that it names, if any.
 
 | Answer | Prints as |
@@ -112,7 +114,8 @@ An absent `reset`, `refused` or `underflow` means 0, and an absent `empty`, `ful
 | `:unreadable(line, problem)` | `UNREADABLE: line 5: ` and one of the problems below |
 
 - `unknown column "ful"` or `repeated column "pop"`, for the leftmost such name, or else `missing column "pop"`, for the first in the table's order
-- `expected 5 cells, found 3`, or else `pop_data is "xx"` or `the pop's value is missing`, for the first bad cell in the table's order
+- `expected 5 cells, found 3`, or else `pop_data is "xx"`, for the first bad cell in the table's order
+- `the pop's value is missing` or `a second pop in one cycle has no value of its own`, which take the place of `pop_data` in that order
 - `the capture has no events`, which has no line. So a simulation that died before its first event doesn't pass, though one that died later can.
 - `the capture never leaves reset`, which has no line either, if every event is a reset and there's no other problem
 
@@ -157,7 +160,7 @@ Each function is the only way to get its opt-out, and neither gives the other. A
 
 **Captures.** These are proved for every capture's text, and every capacity, mode and latency. capture_rules.stet defines what a text means.
 - A capture passes only if it has an event that isn't a reset, and every event line was understood.
-- In a pass, every good pop's value was read as hex, from a line whose cycle is the pop's plus the latency. It's the oldest value that was waiting at that pop, of those pushed since the last reset.
+- In a pass, every good pop's value was read as hex, from the first line, counting its own, whose cycle is the pop's plus the latency. It's the oldest value that was waiting at that pop, of those pushed since the last reset. No two pops had their values from the same line.
 - Values are compared as numbers, at any width.
 - A readable capture gets the verdict that `replay` gives its events in the same mode, with a mismatch's line added. One that would pass with nothing but resets is unreadable instead.
 - Any other answer is the first problem, with its line, and the capture really has that problem.

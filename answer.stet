@@ -19,6 +19,8 @@ pub type Problem =
   | bad_cell(Column, Text)
   // No line gives the value of a pop that returned one as good.
   | missing_value
+  // With a latency, a good pop follows another in its cycle, and nothing says which value is whose.
+  | second_pop
   | no_events
   // Every event is a reset.
   | never_leaves_reset
@@ -52,6 +54,7 @@ Problem is Shown {
       :wrong_cell_count(expected, found) => "expected {expected} cells, found {found}"
       :bad_cell(column, cell) => "{column.name} is {as_item(cell)}"
       :missing_value => "the pop's value is missing"
+      :second_pop => "a second pop in one cycle has no value of its own"
       :no_events => "the capture has no events"
       :never_leaves_reset => "the capture never leaves reset"
     }

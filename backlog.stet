@@ -4,7 +4,8 @@ part proofs/backlog
 
 import ./answer { Answer, Problem }
 import ./capture_rules {
-  Line, answers_lines, cycle_of, ends_wait, is_line_problem, needs_value, popped_at, reads_as,
+  Context, Line, answers_lines, context_at, cycle_of, ends_wait, has_popped_in, is_line_problem,
+  is_value_taken, needs_value, reads_as,
 }
 import ./fifoscore { Mode, Scoreboard }
 import ./hex { Hex }
@@ -24,6 +25,9 @@ pub type Backlog {
   // Whether the last of those rows has a cycle that the scoreboard will refuse. No later line can
   // then be the first problem, so none is kept, and a stuck cycle counter can't fill the memory.
   is_closed: Bool = false,
+  // The cycle of the last line that was kept, and whether a good pop has come since that changed.
+  last_cycle: Int? = none,
+  has_popped: Bool = false,
   // Whether an event that isn't a reset has been replayed.
   has_left_reset: Bool = false,
   // Every event line that it has been given. Only proofs have this.
@@ -81,7 +85,9 @@ pub fn Backlog.answer_at_break(self, line: Int, problem: Problem) -> Answer {
   proved require @is_unsettled()
 
   claim every next: Line {
-    if next.number == line and cycle_of(next) is none and is_line_problem(problem, next, none) {
+    if next.number == line
+        and cycle_of(next) is none
+        and is_line_problem(problem, next, Context {}) {
       is_final(result, @design(), @latency, @lines + [next], @events())
     }
   }
@@ -119,7 +125,12 @@ fn Backlog.keep(edit self, cells: Cells) {
   @lines = proof_only(@lines + [cells.source()])
   if @is_closed { return }
   @is_closed = @rows.last() is some(last) and not is_in_order(last.event.cycle, cells.cycle, @mode)
-  @rows.push_back(Row.read(cells))
+
+  if @last_cycle != cells.cycle { @has_popped = false }
+  row = Row.read(cells, is_value_taken: @has_popped and @latency > 0)
+  @last_cycle = cells.cycle
+  if row.awaits_value { @has_popped = true }
+  @rows.push_back(row)
 }
 
 fn is_in_order(before: Int, cycle: Int, mode: Mode) -> Bool {

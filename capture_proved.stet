@@ -6,8 +6,9 @@ must be proved
 part proofs/capture_proved
 
 import ./capture_rules {
-  Line, answers_lines, are_all_resets, cell_in, cycle_of, event_lines, has_bad_header,
-  is_line_problem, is_one, is_right_answer, is_understood, popped_at, reads_as, shows, spells,
+  Context, Line, answers_lines, are_all_resets, cell_in, context_at, cycle_of, event_lines,
+  has_bad_header, has_popped_in, is_line_problem, is_one, is_right_answer, is_understood, reads_as,
+  shows, spells,
 }
 import ./fifoscore {
   Answer, CaptureChecker, Event, Hex, Latency, Mismatch, Mode, Problem, Summary, Verdict,
@@ -26,7 +27,7 @@ pub proof fn pass_understood_every_line(capacity: Size, text: [u8], mode: Mode, 
   claim if check_capture(capacity, text, mode, latency) returns :passed(summary) {
     summary.events == lines.size
       and (any line in lines { not is_one(line, :reset) })
-      and every at, line in lines { is_understood(line, popped_at(lines, latency, at)) }
+      and every at, line in lines { is_understood(line, context_at(lines, latency, at)) }
   }
 }
 
@@ -76,6 +77,15 @@ pub proof fn pass_shared_no_value(
 
   claim if check_capture(capacity, text, mode, latency) returns :passed(_) {
     value_line(lines, latency, earlier) != value_line(lines, latency, later)
+  }
+
+  spec design = mode.design(capacity)
+  prove every seen: ProofOnly<List<Event<Hex>>> {
+    if seen.size == lines.size and reads_as(lines, latency, seen) and is_correct(design, seen) {
+      value_line(lines, latency, earlier) != value_line(lines, latency, later)
+    }
+  } by {
+    correct_shares_no_value(design, lines, latency, seen, earlier, later)
   }
 }
 

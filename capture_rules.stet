@@ -90,42 +90,51 @@ pub spec fn may_hold(column: Column, cell: [u8]) -> Bool {
   }
 }
 
-// In what follows, `popped` is the cell that the line's pop takes its value from, if there is one.
-spec fn cell_for(line: Line, popped: [u8]?, column: Column) -> [u8]? {
-  if column == :pop_data { popped } else { cell_in(line, column) }
+// What a line's meaning takes from the lines around it.
+pub spec data Context {
+  // The cell that the line's pop takes its value from, if there is one.
+  popped: [u8]? = none,
+  // Whether a pop here would be its cycle's second to wait for a value.
+  is_value_taken: Bool = false,
 }
 
-spec fn is_good_cell(line: Line, popped: [u8]?, column: Column) -> Bool {
-  cell = cell_for(line, popped, column) else return column != :pop_data or not is_read(line, column)
+spec fn cell_for(line: Line, context: Context, column: Column) -> [u8]? {
+  if column == :pop_data { context.popped } else { cell_in(line, column) }
+}
+
+spec fn is_good_cell(line: Line, context: Context, column: Column) -> Bool {
+  cell =
+    cell_for(line, context, column) else return column != :pop_data or not is_read(line, column)
   not is_read(line, column) or may_hold(column, cell)
 }
 
 // Whether the line has the right number of cells, and those of the table's first few columns are
 // good.
-pub spec fn is_good_up_to(line: Line, popped: [u8]?, count: Int) -> Bool {
+pub spec fn is_good_up_to(line: Line, context: Context, count: Int) -> Bool {
   line.cells.size == line.names.size
-    and every column: Column { Int(column) >= count or is_good_cell(line, popped, column) }
+    and every column: Column { Int(column) >= count or is_good_cell(line, context, column) }
 }
 
-pub spec fn is_understood(line: Line, popped: [u8]?) -> Bool { is_good_up_to(line, popped, 11) }
+pub spec fn is_understood(line: Line, context: Context) -> Bool { is_good_up_to(line, context, 11) }
 
 // Whether the line really has this problem, and none that comes before it.
-pub spec fn is_line_problem(problem: Problem, line: Line, popped: [u8]?) -> Bool {
+pub spec fn is_line_problem(problem: Problem, line: Line, context: Context) -> Bool {
   match problem {
     :wrong_cell_count(expected, found) =>
       expected == line.names.size and found == line.cells.size and found != expected
-    :bad_cell(column, shown) => is_good_up_to(line, popped, Int(column))
-      and not is_good_cell(line, popped, column)
-      and cell_for(line, popped, column) is some(cell)
+    :bad_cell(column, shown) => is_good_up_to(line, context, Int(column))
+      and not is_good_cell(line, context, column)
+      and cell_for(line, context, column) is some(cell)
       and shown.bytes == cell.utf8_lossy()
-    :missing_value => needs_value(line) and popped is none
+    :missing_value => needs_value(line) and context.popped is none and not context.is_value_taken
+    :second_pop => needs_value(line) and context.popped is none and context.is_value_taken
     else => false
   }
 }
 
 // Whether the line pops a value as good, and has no problem that comes before that value.
 pub spec fn needs_value(line: Line) -> Bool {
-  is_read(line, :pop_data) and is_good_up_to(line, none, Int(Column.pop_data))
+  is_read(line, :pop_data) and is_good_up_to(line, Context {}, Int(Column.pop_data))
 }
 
 // This is none if the line has a bad cycle or the wrong number of cells.
@@ -144,7 +153,7 @@ spec fn is_flag(line: Line, column: Column, flag: Bool?) -> Bool {
 
 // Whether this is the event that one would build by hand from a line that's understood. Only an
 // underflow's stale value is left open, which no verdict depends on.
-pub spec fn shows(line: Line, popped: [u8]?, event: Event<Hex>) -> Bool {
+pub spec fn shows(line: Line, context: Context, event: Event<Hex>) -> Bool {
   if is_one(line, :reset) {
     return cycle_of(line) is some(cycle) and event == Event { cycle, reset: true }
   }
@@ -161,7 +170,7 @@ pub spec fn shows(line: Line, popped: [u8]?, event: Event<Hex>) -> Bool {
   pop_matches = match event.pop {
     none => not is_one(line, :pop)
     some(:returned(value)) =>
-      is_one(line, :pop) and not is_one(line, :underflow) and spells(popped, value)
+      is_one(line, :pop) and not is_one(line, :underflow) and spells(context.popped, value)
     some(:underflow(_)) => is_one(line, :pop) and is_one(line, :underflow)
   }
 
@@ -186,22 +195,45 @@ pub spec fn ends_wait(line: Line, due: Int) -> Bool {
   cycle >= due
 }
 
-// The cell that gives its value to the pop on one of a capture's event lines. The search starts at
-// the pop's own line, which can only end it if the latency is 0.
-pub spec fn popped_at(lines: [Line], latency: Int, at: Int) -> [u8]? {
+// Whether these lines end in this cycle, and a good pop has come since the cycle last changed.
+pub spec fn has_popped_in(lines: [Line], cycle: Int) -> Bool {
+  last = lines.last() else return false
+  cycle_of(last) is some(shown)
+    and shown == cycle
+    and (needs_value(last) or has_popped_in(lines[..lines.size - 1], cycle))
+}
+
+pub spec fn is_value_taken(lines: [Line], latency: Int, at: Int) -> Bool {
   require 0 <= at < lines.size
 
-  if not needs_value(lines[at]) { return none }
+  latency > 0 and cycle_of(lines[at]) is some(cycle) and has_popped_in(lines[..at], cycle)
+}
+
+// The cell that gives its value to the pop on one of a capture's event lines. The search starts at
+// the pop's own line, which can only end it if the latency is 0.
+spec fn popped_at(lines: [Line], latency: Int, at: Int) -> [u8]? {
+  require 0 <= at < lines.size
+
+  if not needs_value(lines[at]) or is_value_taken(lines, latency, at) { return none }
   due = (try cycle_of(lines[at])) + latency
   source = lines[at + try lines[at..].find_where(line => ends_wait(line, due))]
   if cycle_of(source) is some(cycle) and cycle == due { cell_in(source, :pop_data) } else { none }
 }
 
+pub spec fn context_at(lines: [Line], latency: Int, at: Int) -> Context {
+  require 0 <= at < lines.size
+
+  Context {
+    popped: popped_at(lines, latency, at),
+    is_value_taken: is_value_taken(lines, latency, at),
+  }
+}
+
 // Whether the first of these event lines are understood, and these are their events.
 pub spec fn reads_as(lines: [Line], latency: Int, events: [Event<Hex>]) -> Bool {
   events.size <= lines.size and every at, event in events {
-    is_understood(lines[at], popped_at(lines, latency, at))
-      and shows(lines[at], popped_at(lines, latency, at), event)
+    is_understood(lines[at], context_at(lines, latency, at))
+      and shows(lines[at], context_at(lines, latency, at), event)
   }
 }
 
@@ -229,7 +261,7 @@ pub spec fn answers_lines(
     :unreadable(some(number), problem) => is_correct(design, events)
       and next < lines.size
       and number == lines[next].number
-      and is_line_problem(problem, lines[next], popped_at(lines, latency, next))
+      and is_line_problem(problem, lines[next], context_at(lines, latency, next))
     :unreadable(none, :never_leaves_reset) =>
       next == lines.size and next > 0 and are_all_resets(lines) and is_correct(design, events)
     :unreadable(none, problem) => lines.size == 0 and problem == :no_events

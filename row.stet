@@ -2,7 +2,7 @@
 
 import ./answer { Problem }
 import ./capture_rules {
-  Line, cell_in, cells_of, cycle_of, is_line_problem, is_understood, needs_value, shows,
+  Context, Line, cell_in, cells_of, cycle_of, is_line_problem, is_understood, needs_value, shows,
 }
 import ./columns { Column, Layout, split_cells }
 import ./hex { Hex }
@@ -23,7 +23,7 @@ pub fn Cells.parse(layout: Layout, line: Int, text: [u8]) -> Cells fails Problem
 
   claim if succeeds { result.source() == source }
   claim if fails problem {
-    cycle_of(source) is none and is_line_problem(problem, source, none)
+    cycle_of(source) is none and is_line_problem(problem, source, Context {})
   }
 
   all = split_cells(text)
@@ -42,41 +42,55 @@ pub type Row {
   pub readonly awaits_value: Bool,
   // The first bad cell so far. While a value is awaited, that can only be one after `pop_data`.
   pub readonly problem: Problem?,
-  // The line that it was read from, and the cell that it was supplied. Only proofs have these.
+  // The line that it was read from, and what it knows of those around that. Only proofs have these.
   pub readonly source: ProofOnly<Line>,
-  pub readonly popped: ProofOnly<List<u8>?> = proof_only(none),
+  pub readonly context: ProofOnly<Context>,
 }
   claim @line == @source.number and cycle_of(@source) is some(cycle) and cycle == @event.cycle
   // A row that awaits its value is as it would be if that were 0.
   claim if @awaits_value {
-    needs_value(@source) and @popped is none and says(@source, ['0'], @event, @problem)
+    needs_value(@source)
+      and @context.popped is none
+      and not @context.is_value_taken
+      and says(@source, Context { ..@context, popped: ['0'] }, @event, @problem)
   } else {
-    says(@source, @popped, @event, @problem)
+    says(@source, @context, @event, @problem)
   }
 
-pub spec fn says(line: Line, popped: [u8]?, event: Event<Hex>, problem: Problem?) -> Bool {
-  found = problem else return is_understood(line, popped) and shows(line, popped, event)
-  is_line_problem(found, line, popped)
+pub spec fn says(line: Line, context: Context, event: Event<Hex>, problem: Problem?) -> Bool {
+  found = problem else return is_understood(line, context) and shows(line, context, event)
+  is_line_problem(found, line, context)
 }
 
-pub fn Row.read(cells: Cells) -> Row {
-  claim result.source == cells.source() and result.popped is none
-  claim result.awaits_value == needs_value(cells.source())
+// Reads a line, given whether an earlier pop has taken the late value of its cycle.
+pub fn Row.read(cells: Cells, is_value_taken: Bool) -> Row {
+  spec context = Context { is_value_taken }
+
+  claim result.source == cells.source() and result.context == context
+  claim result.awaits_value == (needs_value(cells.source()) and not is_value_taken)
 
   var event = Event<Hex> { cycle: cells.cycle }, problem: Problem? = none
-  fill(edit event, cells) catch first { problem = first }
+  fill(edit event, cells, is_value_taken) catch first { problem = first }
   awaits_value = event.pop is some(:returned(_))
-  Row { line: cells.line, event, awaits_value, problem, source: proof_only(cells.source()) }
+  Row {
+    line: cells.line,
+    event,
+    awaits_value,
+    problem,
+    source: proof_only(cells.source()),
+    context: proof_only(context),
+  }
 }
 
 // Gives the pop its `pop_data` cell, or none if that's missing.
 pub fn Row.supply(edit self, pop_data: [u8]?) {
   proved require @awaits_value
 
-  claim not @awaits_value and @source == old @source and @popped == pop_data
+  claim not @awaits_value and @source == old @source
+  claim @context == Context { ..old @context, popped: pop_data }
 
   @awaits_value = false
-  @popped = proof_only(pop_data)
+  @context = proof_only(Context { ..@context, popped: pop_data })
   @event.pop = :returned(popped_value(pop_data)) catch problem {
     @problem = problem
     return
@@ -88,7 +102,7 @@ fn popped_value(pop_data: [u8]?) -> Hex fails Problem {
 }
 
 // Reads the cells in the order of their columns, as far as the first bad one.
-fn fill(edit event: Event<Hex>, cells: Cells) fails Problem {
+fn fill(edit event: Event<Hex>, cells: Cells, is_value_taken: Bool) fails Problem {
   event.reset = cells.bit(:reset) == true
   if event.reset { return }
 
@@ -101,6 +115,7 @@ fn fill(edit event: Event<Hex>, cells: Cells) fails Problem {
   // A stale value is never read, and a good one is supplied later.
   if cells.bit(:pop) == true {
     is_stale = cells.bit(:underflow) == true
+    if is_value_taken and not is_stale { fail :second_pop }
     event.pop = if is_stale { :underflow(hex.zero) } else { :returned(hex.zero) }
   }
 

@@ -45,7 +45,13 @@ spec fn is_consistent(backlog: Backlog, offered: Int) -> Bool {
     and if backlog.is_closed {
       rows.size > 0 and kept > 1 and is_refused(backlog.design(), lines[kept - 2], lines[kept - 1])
     } else {
-      kept == lines.size
+      kept == lines.size and match backlog.last_cycle {
+        none => lines.size == 0
+        some(cycle) => lines.size > 0
+          and cycle_of(lines[lines.size - 1]) is some(shown)
+          and shown == cycle
+          and backlog.has_popped == has_popped_in(lines, cycle)
+      }
     }
 }
 
@@ -70,10 +76,11 @@ spec fn tracks(row: Row, lines: [Line], latency: Int, at: Int, offered: Int) -> 
   0 <= at < lines.size
     and offered <= lines.size
     and row.source == lines[at]
+    and row.context.is_value_taken == is_value_taken(lines, latency, at)
     and if row.awaits_value {
       every later in at..offered { not ends_wait(lines[later], row.event.cycle + latency) }
     } else {
-      is_complete(lines, latency, at) and row.popped == popped_at(lines, latency, at)
+      is_complete(lines, latency, at) and row.context == context_at(lines, latency, at)
     }
 }
 
@@ -81,7 +88,9 @@ spec fn tracks(row: Row, lines: [Line], latency: Int, at: Int, offered: Int) -> 
 spec fn is_complete(lines: [Line], latency: Int, at: Int) -> Bool {
   line = lines.get(at) else return false
   cycle = cycle_of(line) else return true
-  not needs_value(line) or any later in at..lines.size { ends_wait(lines[later], cycle + latency) }
+  not needs_value(line)
+    or is_value_taken(lines, latency, at)
+    or any later in at..lines.size { ends_wait(lines[later], cycle + latency) }
 }
 
 spec fn are_complete(lines: [Line], latency: Int, count: Int) -> Bool {

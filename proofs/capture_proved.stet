@@ -12,8 +12,8 @@ spec fn are_alike(a: Event<Hex>, b: Event<Hex>) -> Bool {
     and (a.pop == b.pop or (a.pop is some(:underflow(_)) and b.pop is some(:underflow(_))))
 }
 
-proof fn one_event(line: Line, popped: [u8]?, a: Event<Hex>, b: Event<Hex>) {
-  require shows(line, popped, a), shows(line, popped, b)
+proof fn one_event(line: Line, context: Context, a: Event<Hex>, b: Event<Hex>) {
+  require shows(line, context, a), shows(line, context, b)
 
   claim are_alike(a, b)
 
@@ -71,10 +71,10 @@ proof fn one_summary(x: Summary, y: Summary, design: Design, a: [Event<Hex>], b:
   same_tallies(a, b, a.size)
 }
 
-proof fn problem_is_not_understood(problem: Problem, line: Line, popped: [u8]?) {
-  require is_line_problem(problem, line, popped)
+proof fn problem_is_not_understood(problem: Problem, line: Line, context: Context) {
+  require is_line_problem(problem, line, context)
 
-  claim not is_understood(line, popped)
+  claim not is_understood(line, context)
 }
 
 proof fn follows_verdict(
@@ -134,19 +134,19 @@ proof fn one_answer(
 
   spec both = min(a.size, b.size)
   prove every at in 0..both { are_alike(a[at], b[at]) } by {
-    one_event(lines[at], popped_at(lines, latency, at), a[at], b[at])
+    one_event(lines[at], context_at(lines, latency, at), a[at], b[at])
   }
 
   same_judgments(design, a, b, both)
 
   // If x stops at a line with a problem, y can't have read that line as an event.
   if x is :unreadable(some(_), p) {
-    problem_is_not_understood(p, lines[a.size], popped_at(lines, latency, a.size))
+    problem_is_not_understood(p, lines[a.size], context_at(lines, latency, a.size))
   }
 
   // Nor can x have read past y's.
   if y is :unreadable(some(_), q) {
-    problem_is_not_understood(q, lines[b.size], popped_at(lines, latency, b.size))
+    problem_is_not_understood(q, lines[b.size], context_at(lines, latency, b.size))
   }
 
   if x is :passed(s) and y is :passed(t) { one_summary(s, t, design, a, b) }
@@ -207,4 +207,40 @@ proof fn correct_delivers_oldest(
   claim delivers_oldest(lines, latency, start, at)
 
   events_follow_cells(lines, latency, events, start, at)
+}
+
+// Cycles don't go back, so a pop is remembered for as long as any line has its cycle.
+proof fn pop_is_remembered(
+  design: Design,
+  lines: [Line],
+  latency: Int,
+  events: [Event<Hex>],
+  pop_at: Int,
+  at: Int,
+) {
+  require reads_as(lines, latency, events), is_correct(design, events)
+  require 0 <= pop_at < at < events.size, is_good_pop(lines[pop_at])
+
+  claim events[pop_at].cycle < events[at].cycle
+    or (events[pop_at].cycle == events[at].cycle and has_popped_in(lines[..at], events[at].cycle))
+
+  if pop_at < at - 1 {
+    pop_is_remembered(design, lines, latency, events, pop_at, at - 1)
+  }
+}
+
+proof fn correct_shares_no_value(
+  design: Design,
+  lines: [Line],
+  latency: Int,
+  events: [Event<Hex>],
+  earlier: Int,
+  later: Int,
+) {
+  require reads_as(lines, latency, events), is_correct(design, events), latency >= 0
+  require 0 <= earlier < later < events.size, is_good_pop(lines[earlier]), is_good_pop(lines[later])
+
+  claim value_line(lines, latency, earlier) != value_line(lines, latency, later)
+
+  pop_is_remembered(design, lines, latency, events, earlier, later)
 }

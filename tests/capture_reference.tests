@@ -68,7 +68,22 @@ fn line_in_cycle(names: [Text], later: [Text], due: Int) -> Line {
   fail Unreadable { why: "the pop's value is missing" }
 }
 
-fn plain_event(names: [Text], text: Str, later: [Text], latency: Int) -> Event<Number> {
+fn has_popped_in(earlier: [Event<Number>], cycle: Int) -> Bool {
+  for event in earlier.reversed() {
+    if event.cycle != cycle { break }
+    if event.pop is some(:returned(_)) { return true }
+  }
+
+  false
+}
+
+fn plain_event(
+  names: [Text],
+  earlier: [Event<Number>],
+  text: Str,
+  later: [Text],
+  latency: Int,
+) -> Event<Number> {
   line = by_name(names, text)
   var event = Event<Number> { cycle: number(line, "cycle") }
   if is_set(line, "reset") { return Event { cycle: event.cycle, reset: true } }
@@ -82,6 +97,8 @@ fn plain_event(names: [Text], text: Str, later: [Text], latency: Int) -> Event<N
   if is_set(line, "pop") {
     if is_set(line, "underflow") {
       event.pop = :underflow(Number { value: -1 })
+    } else if latency > 0 and has_popped_in(earlier, event.cycle) {
+      fail Unreadable { why: "a second pop in one cycle has no value of its own" }
     } else {
       source = if latency == 0 { line } else { line_in_cycle(names, later, event.cycle + latency) }
       event.pop = :returned(Number { value: number(source, "pop_data", 16) })
@@ -108,7 +125,7 @@ fn plain_answer(capacity: Size, lines: [Text], mode: Mode, latency: Int) -> Text
       }
 
       later = lines[at + 1..].filter(each => not is_skipped(each))
-      events.push(plain_event(names, line, later, latency))
+      events.push(plain_event(names, events, line, later, latency))
     } catch e {
       return "UNREADABLE: line {at + 1}: {e.why}"
     }
