@@ -74,6 +74,35 @@ test "skipped lines are numbered, and a comment has to begin its line" {
     == "UNREADABLE: line 6: expected 5 cells, found 1"
 }
 
+const comment_or_event = "this line could be a comment or an event"
+
+test "a line that could be a comment, or an event whose note begins with #, is unreadable" {
+  header = each("_note,H", " _ ,H")
+  line = each("#2 retry,2,0,x,1,8", "#,,,,,", "# a, b, c, d, e, f")
+  expect checked("{header} / ok,1,1,7,0,x / {line} / ok,3,0,x,1,7")
+    == "UNREADABLE: line 3: {comment_or_event}"
+}
+
+test "a pop that's still waiting at such a line has its value missing" {
+  expect checked("_note,H / ok,1,1,7,0,x / ok,2,0,x,1,x / #3,3,0,x,0,7 / ok,3,0,x,0,7", latency: 1)
+    == "UNREADABLE: line 3: the pop's value is missing"
+}
+
+test "any other line that begins with # is skipped" {
+  capture = each(
+    "_note,H / ok,1,1,7,0,x / # phase 2, drain / ok,3,0,x,1,7",
+    "_note,H / ok,1,1,7,0,x / #2,2,0,x,1,8,9 / ok,3,0,x,1,7",
+    "#0,0,0,x,1,8 / _note,H / ok,1,1,7,0,x / ok,3,0,x,1,7",
+    "H,_note / 1,1,7,0,x,ok / #2,0,x,1,8,ok / 3,0,x,1,7,ok",
+  )
+  expect checked(capture) == "passed: 2 events, peak occupancy 1 at cycle 1, 0 left in the queue"
+}
+
+test "a note may have a # after a space" {
+  expect checked("_note,H /  #1,1,1,7,0,x")
+    == "passed: 1 event, peak occupancy 1 at cycle 1, 1 left in the queue"
+}
+
 test "a CR ends a line only before an LF" {
   expect "{check_capture(2, "{usual_header}\n1,1,7,0,x\n2,0,x,1,7{each("\r", "\r\r\n")}")}"
     == `UNREADABLE: line 3: pop_data is "7\x0d"`
