@@ -6,9 +6,9 @@ must be proved
 part proofs/capture_proved
 
 import ./capture_rules {
-  Context, Line, answers_lines, are_all_resets, cell_in, context_at, cycle_of, event_lines,
-  has_bad_header, has_popped_in, is_line_problem, is_one, is_right_answer, is_understood, reads_as,
-  shows, spells,
+  Context, Line, answers_lines, are_all_resets, cell_in, cells_of, context_at, cycle_of,
+  event_lines, has_bad_header, has_popped_in, header_at, is_line_problem, is_one, is_right_answer,
+  is_understood, reads_as, shows, spells,
 }
 import ./fifoscore {
   Answer, CaptureChecker, Event, Hex, Latency, Mismatch, Mode, Problem, Summary, Verdict,
@@ -29,6 +29,31 @@ pub proof fn pass_understood_every_line(capacity: Size, text: [u8], mode: Mode, 
       and (any line in lines { not is_one(line, :reset) })
       and every at, line in lines { is_understood(line, context_at(lines, latency, at)) }
   }
+}
+
+// Nothing in an ignored column can hide an event. In a pass, a line that has a cell for each column
+// is one of those event lines, unless the cell of a column that isn't ignored begins with `#`.
+pub proof fn pass_skipped_no_line_for_a_note(
+  capacity: Size,
+  text: [u8],
+  mode: Mode,
+  latency: Latency,
+  header: Size,
+  at: Size,
+) {
+  spec texts = text.line_list()
+
+  require header < at < texts.size, header_at(texts) == header
+  require fills_columns(cells_of(texts[at]), cells_of(texts[header]))
+
+  claim if check_capture(capacity, text, mode, latency) returns :passed(_) {
+    any line in event_lines(texts) { line.number == at + 1 and line.cells == cells_of(texts[at]) }
+  }
+}
+
+spec fn fills_columns(cells: [[u8]], names: [[u8]]) -> Bool {
+  cells.size == names.size
+    and every at, cell in cells { names[at].starts_with("_") or not cell.starts_with("#") }
 }
 
 // No bad pop gets through. In a pass, the nth good pop since the last reset has a line at just its
