@@ -84,6 +84,8 @@ If you have the whole text, call `check_capture(capacity, text)`. Both calls tak
 
 **Form.** Lines end in LF or CRLF, though the last needn't, and all are numbered from 1. Blank lines and lines that begin with `#` are skipped. Commas separate cells, and spaces around a cell are ignored. The first other line names the columns, in any order, and each later one is an event.
 
+**If the first column's name begins with `_`, its cells mustn't begin with `#`.** A later line that begins with `#` and has as many cells as there are columns could then be a comment or an event, so it's unreadable. Every other line that begins with `#` is skipped. To write any note that you like, put its column somewhere else.
+
 | Column | Holds | Read when |
 |-|-|-|
 | `cycle`, required | decimal | always |
@@ -101,7 +103,7 @@ A line whose `reset` is 1 is a reset. It needs a good `cycle` and the right numb
 
 An absent `reset`, `refused` or `underflow` means 0, and an absent `empty`, `full` or `count` isn't checked. Columns whose names begin with `_` are ignored, and a cell that isn't read may hold anything. Decimal is digits alone, up to 2^63 - 1. Hex is 0-9 and a-f in either case, unprefixed, of any width. A value is a `Hex`, which compares as a number and prints as `0xab` or `0x0`. `Hex.parse(digits)` makes one.
 
-**Read latency** is 0 by default. With a latency of N above 0, a pop's `pop_data` comes from the first later line whose cycle is exactly N greater. All else comes from the pop's own line, which any problem with that value names. The value is missing if the capture first ends, passes that cycle, or has a line with a bad `cycle` or the wrong number of cells. So print that cycle's line even if it's idle. A reset doesn't cancel a pop that came before it, whose value is still needed even if it's due on a reset's line or after one.
+**Read latency** is 0 by default. With a latency of N above 0, a pop's `pop_data` comes from the first later line whose cycle is exactly N greater. All else comes from the pop's own line, which any problem with that value names. The value is missing if the capture first ends, passes that cycle, or has a line with a bad `cycle` or the wrong number of cells, or one that could be a comment or an event. So print that cycle's line even if it's idle. A reset doesn't cancel a pop that came before it, whose value is still needed even if it's due on a reset's line or after one.
 
 **With a latency above 0, a cycle can have only one good pop,** in every mode, since a capture can't say which late value is whose. A good pop is unreadable if another has come since the cycle number last changed, even with a reset between them. A flagged underflow isn't a good pop.
 
@@ -114,7 +116,7 @@ An absent `reset`, `refused` or `underflow` means 0, and an absent `empty`, `ful
 | `:unreadable(line, problem)` | `UNREADABLE: line 5: ` and one of the problems below |
 
 - `unknown column "ful"` or `repeated column "pop"`, for the leftmost such name, or else `missing column "pop"`, for the first in the table's order
-- `expected 5 cells, found 3`, or else `pop_data is "xx"`, for the first bad cell in the table's order
+- `this line could be a comment or an event` or `expected 5 cells, found 3`, or else `pop_data is "xx"`, for the first bad cell in the table's order
 - `the pop's value is missing` or `a second pop in one cycle has no value of its own`, which take the place of `pop_data` in that order
 - `the capture has no events`, which has no line. So a simulation that died before its first event doesn't pass, though one that died later can.
 - `the capture never leaves reset`, which has no line either, if every event is a reset and there's no other problem
@@ -160,6 +162,7 @@ Each function is the only way to get its opt-out, and neither gives the other. A
 
 **Captures.** These are proved for every capture's text, and every capacity, mode and latency. capture_rules.stet defines what a text means.
 - A capture passes only if it has an event that isn't a reset, and every event line was understood.
+- In a pass, no line after the header was skipped that has a cell for each column, unless a cell that begins with `#` is in a column that isn't ignored.
 - In a pass, every good pop's value was read as hex, from the first line, counting its own, whose cycle is the pop's plus the latency. It's the oldest value that was waiting at that pop, of those pushed since the last reset. No two pops had their values from the same line.
 - Values are compared as numbers, at any width.
 - A readable capture gets the verdict that `replay` gives its events in the same mode, with a mismatch's line added. One that would pass with nothing but resets is unreadable instead.
@@ -172,7 +175,7 @@ Each function is the only way to get its opt-out, and neither gives the other. A
 
 **What a pass doesn't show**
 - That every value came out. A design can lose or corrupt a value that's never popped, and still pass. So drain the queue before the trace ends, and check that the summary's `remaining` is 0. A value that a reset drops is never checked either, so see that `dropped` is what you expect.
-- That the trace is whole, or was captured faithfully. A capture that's cut short is judged on the lines that it has, and any line that begins with `#` is skipped. So check that the simulation finished, and that `events` is what you expect.
+- That the trace is whole, or was captured faithfully. A capture that's cut short is judged on the lines that it has, and a line that begins with `#` is skipped, unless it could be an event with an ignored first column. So check that the simulation finished, and that `events` is what you expect.
 - That the design spent long out of reset. One event that isn't a reset is enough for a capture, even an idle one.
 
 **Only tested:** reading standard input in the program above, the printed text, `answer.line()`, the names and order of a capture's columns, that answers without resets are just what they were before resets were added, that an importer can forbid each opt-out, that a program can be released whichever calls it makes (tried with 18 types of value), and that traces of 100 million cycles and captures of ten million lines go through.

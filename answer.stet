@@ -13,6 +13,8 @@ pub type Problem =
   | unknown_column(Text)
   | repeated_column(Column)
   | missing_column(Column)
+  // A line begins with `#`, but has a cell for each column, and the first of those is ignored.
+  | comment_or_event
   // A line should have had the first number of cells, and has the second.
   | wrong_cell_count(Size, Size)
   // A cell that had to be read holds this.
@@ -51,6 +53,7 @@ Problem is Shown {
       :unknown_column(name) => "unknown column {as_item(name)}"
       :repeated_column(column) => "repeated column \"{column.name}\""
       :missing_column(column) => "missing column \"{column.name}\""
+      :comment_or_event => "this line could be a comment or an event"
       :wrong_cell_count(expected, found) => "expected {expected} cells, found {found}"
       :bad_cell(column, cell) => "{column.name} is {as_item(cell)}"
       :missing_value => "the pop's value is missing"

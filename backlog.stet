@@ -80,7 +80,8 @@ pub fn Backlog.add(edit self, cells: Cells) -> Answer? {
   none
 }
 
-// Returns the answer if the next line has a bad cycle or the wrong number of cells.
+// Returns the answer if the next line has a bad cycle or the wrong number of cells, or could be a
+// comment.
 pub fn Backlog.answer_at_break(self, line: Int, problem: Problem) -> Answer {
   proved require @is_unsettled()
 

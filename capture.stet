@@ -3,8 +3,8 @@
 import ./answer { Answer }
 import ./backlog { Backlog, Latency, is_final }
 import ./capture_rules {
-  Line, answers_bad_header, cells_of, event_lines, has_bad_header, header_at, is_right_answer,
-  is_skipped,
+  answers_bad_header, cells_of, event_lines, has_bad_header, header_at, is_right_answer, is_skipped,
+  line_of,
 }
 import ./columns { Layout }
 import ./fifoscore { Mode, strict }
@@ -96,7 +96,7 @@ fn CaptureChecker.take_line(edit self, line: [u8]) {
     if @first_problem is some(answer)
         and not has_bad_header(before)
         and header_at(before) is some(at) {
-      next = Line { number: @texts.size, names: cells_of(before[at]), cells: cells_of(line) }
+      next = line_of(@texts.size, cells_of(before[at]), line)
       backlog.stays_final(
         answer,
         @backlog.design(),
@@ -110,7 +110,10 @@ fn CaptureChecker.take_line(edit self, line: [u8]) {
 
   if @first_problem is not none { return }
   @line_count = @line_count.checked_add(1) else out_of_lines()
-  if line.starts_with("#") or line.all(byte => byte == ' ') { return }
+  if line.all(byte => byte == ' ') { return }
+  if line.starts_with("#") and not (@layout is some(layout) and layout.could_be_event(line)) {
+    return
+  }
 
   {
     layout = @layout else {

@@ -7,8 +7,8 @@ part proofs/capture_proved
 
 import ./capture_rules {
   Context, Line, answers_lines, are_all_resets, cell_in, cells_of, context_at, cycle_of,
-  event_lines, has_bad_header, has_popped_in, header_at, is_line_problem, is_one, is_right_answer,
-  is_understood, reads_as, shows, spells,
+  event_lines, has_bad_header, has_popped_in, header_at, is_good_header, is_line_problem, is_one,
+  is_skipped_under, is_right_answer, is_understood, reads_as, shows, spells,
 }
 import ./fifoscore {
   Answer, CaptureChecker, Event, Hex, Latency, Mismatch, Mode, Problem, Summary, Verdict,
@@ -48,6 +48,11 @@ pub proof fn pass_skipped_no_line_for_a_note(
 
   claim if check_capture(capacity, text, mode, latency) returns :passed(_) {
     any line in event_lines(texts) { line.number == at + 1 and line.cells == cells_of(texts[at]) }
+  }
+
+  if not has_bad_header(texts) {
+    full_line_is_not_skipped(cells_of(texts[header]), texts[at])
+    is_among_event_lines(texts, header, at)
   }
 }
 

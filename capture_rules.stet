@@ -58,7 +58,16 @@ pub spec fn is_header_problem(problem: Problem, names: [[u8]]) -> Bool {
 }
 
 // An event line, under a header with these names.
-pub spec data Line { number: Int, names: [[u8]], cells: [[u8]] }
+pub spec data Line { number: Int, names: [[u8]], cells: [[u8]], could_be_comment: Bool }
+
+pub spec fn line_of(number: Int, names: [[u8]], text: [u8]) -> Line {
+  Line { number, names, cells: cells_of(text), could_be_comment: text.starts_with("#") }
+}
+
+// Whether the line has the right number of cells, and can't be taken for a comment.
+spec fn has_good_form(line: Line) -> Bool {
+  line.cells.size == line.names.size and not line.could_be_comment
+}
 
 // This is none if the capture has no such column.
 pub spec fn cell_in(line: Line, column: Column) -> [u8]? {
@@ -108,10 +117,9 @@ spec fn is_good_cell(line: Line, context: Context, column: Column) -> Bool {
   not is_read(line, column) or may_hold(column, cell)
 }
 
-// Whether the line has the right number of cells, and those of the table's first few columns are
-// good.
+// Whether the line has a good form, and the cells of the table's first few columns are good.
 pub spec fn is_good_up_to(line: Line, context: Context, count: Int) -> Bool {
-  line.cells.size == line.names.size
+  has_good_form(line)
     and every column: Column { Int(column) >= count or is_good_cell(line, context, column) }
 }
 
@@ -120,6 +128,7 @@ pub spec fn is_understood(line: Line, context: Context) -> Bool { is_good_up_to(
 // Whether the line really has this problem, and none that comes before it.
 pub spec fn is_line_problem(problem: Problem, line: Line, context: Context) -> Bool {
   match problem {
+    :comment_or_event => line.could_be_comment and line.cells.size == line.names.size
     :wrong_cell_count(expected, found) =>
       expected == line.names.size and found == line.cells.size and found != expected
     :bad_cell(column, shown) => is_good_up_to(line, context, Int(column))
@@ -137,9 +146,9 @@ pub spec fn needs_value(line: Line) -> Bool {
   is_read(line, :pop_data) and is_good_up_to(line, Context {}, Int(Column.pop_data))
 }
 
-// This is none if the line has a bad cycle or the wrong number of cells.
+// This is none if the line has a bad form or a bad cycle.
 pub spec fn cycle_of(line: Line) -> Int? {
-  if line.cells.size != line.names.size { return none }
+  if not has_good_form(line) { return none }
   (try cell_in(line, :cycle)).parse_digits(10)
 }
 
@@ -272,6 +281,15 @@ pub spec fn is_skipped(text: [u8]) -> Bool {
   text.starts_with("#") or every byte in text { byte == ' ' }
 }
 
+// After the header, a `#` may only be the start of an ignored cell.
+pub spec fn is_skipped_under(names: [[u8]], text: [u8]) -> Bool {
+  is_skipped(text) and not (text.starts_with("#") and could_be_event(names, text))
+}
+
+pub spec fn could_be_event(names: [[u8]], text: [u8]) -> Bool {
+  names.size > 0 and names[0].starts_with("_") and cells_of(text).size == names.size
+}
+
 // In what follows, `texts` are all of a capture's lines, without their endings.
 pub spec fn header_at(texts: [[u8]]) -> Int? { texts.find_where(text => not is_skipped(text)) }
 
@@ -282,9 +300,9 @@ pub spec fn event_lines(texts: [[u8]]) -> [Line] {
   last = texts.last() else return []
   before = texts[..texts.size - 1]
   header = header_at(before) else return []
-  if is_skipped(last) { return event_lines(before) }
-  event_lines(before)
-    + [Line { number: texts.size, names: cells_of(texts[header]), cells: cells_of(last) }]
+  names = cells_of(texts[header])
+  if is_skipped_under(names, last) { return event_lines(before) }
+  event_lines(before) + [line_of(texts.size, names, last)]
 }
 
 pub spec fn has_bad_header(texts: [[u8]]) -> Bool {

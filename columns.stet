@@ -1,7 +1,9 @@
 // The columns of a capture, and the line that names them.
 
 import ./answer { Problem }
-import ./capture_rules { cells_of, has_good_names, is_good_header, is_header_problem }
+import ./capture_rules {
+  cells_of, could_be_event, has_good_names, is_good_header, is_header_problem,
+}
 
 // Of several missing columns or bad cells, the first in this order is reported.
 pub table Column | is_required: Bool {
@@ -22,10 +24,12 @@ pub table Column | is_required: Bool {
 pub type Layout {
   pub readonly width: Size,
   positions: [Size?; 11],
+  is_first_ignored: Bool,
   // The header's cells. Only proofs have this.
   pub readonly names: ProofOnly<List<List<u8>>>,
 }
   claim is_good_header(@names) and @width == @names.size
+  claim @is_first_ignored == (@names.size > 0 and @names[0].starts_with("_"))
   claim every column: Column { @positions[Int(column)] == @names.find(column.name.bytes) }
 
 // Reads the line that names the columns.
@@ -51,10 +55,18 @@ pub fn Layout.parse(header: [u8]) -> Layout fails Problem {
     if column.is_required and positions[Int(column)] is none { fail :missing_column(column) }
   }
 
-  Layout { width: names.size, positions, names: proof_only(cells_of(header)) }
+  is_first_ignored = names.first() is some(first) and first.starts_with("_")
+  Layout { width: names.size, positions, is_first_ignored, names: proof_only(cells_of(header)) }
 }
 
 pub fn Layout.position(self, column: Column) -> Size? { @positions[Int(column)] }
+
+// Whether a line that begins with `#` could be an event, whose first cell may hold anything.
+pub fn Layout.could_be_event(self, line: [u8]) -> Bool {
+  claim result == could_be_event(@names, line)
+
+  @is_first_ignored and line.split(',').count() == @width
+}
 
 pub fn split_cells(line: [u8]) -> List<[u8]> {
   claim result == cells_of(line)

@@ -2,13 +2,13 @@
 
 import ./answer { Problem }
 import ./capture_rules {
-  Context, Line, cell_in, cells_of, cycle_of, is_line_problem, is_understood, needs_value, shows,
+  Context, Line, cell_in, line_of, cycle_of, is_line_problem, is_understood, needs_value, shows,
 }
 import ./columns { Column, Layout, split_cells }
 import ./hex { Hex }
 import ./trace { Event }
 
-// An event line that has the right number of cells, and a good cycle.
+// An event line that has the right number of cells and a good cycle, and can't be a comment.
 pub type Cells {
   layout: read Layout,
   all: List<[u8]>,
@@ -19,7 +19,7 @@ pub type Cells {
   claim cycle_of(@source()) is some(cycle) and cycle == @cycle
 
 pub fn Cells.parse(layout: Layout, line: Int, text: [u8]) -> Cells fails Problem {
-  spec source = Line { number: line, names: layout.names, cells: cells_of(text) }
+  spec source = line_of(line, layout.names, text)
 
   claim if succeeds { result.source() == source }
   claim if fails problem {
@@ -28,11 +28,14 @@ pub fn Cells.parse(layout: Layout, line: Int, text: [u8]) -> Cells fails Problem
 
   all = split_cells(text)
   if all.size != layout.width { fail :wrong_cell_count(layout.width, all.size) }
+  if text.starts_with("#") { fail :comment_or_event }
   cycle = decimal(:cycle, all[layout.position(:cycle) else never])
   Cells { layout, all, line, cycle }
 }
 
-pub spec fn Cells.source(self) -> Line { Line { number: @line, names: @layout.names, cells: @all } }
+pub spec fn Cells.source(self) -> Line {
+  Line { number: @line, names: @layout.names, cells: @all, could_be_comment: false }
+}
 
 // What an event line says. A pop's value may be on a later line, so it's supplied separately.
 pub type Row {

@@ -244,3 +244,20 @@ proof fn correct_shares_no_value(
 
   pop_is_remembered(design, lines, latency, events, earlier, later)
 }
+
+proof fn full_line_is_not_skipped(names: [[u8]], text: [u8]) {
+  require is_good_header(names), fills_columns(cells_of(text), names)
+
+  claim not is_skipped_under(names, text)
+}
+
+proof fn is_among_event_lines(texts: [[u8]], header: Int, at: Int) {
+  require 0 <= header < at < texts.size, header_at(texts) is some(found) and found == header
+  require not is_skipped_under(cells_of(texts[header]), texts[at])
+
+  claim any line in event_lines(texts) {
+    line.number == at + 1 and line.cells == cells_of(texts[at])
+  }
+
+  if at < texts.size - 1 { is_among_event_lines(texts[..texts.size - 1], header, at) }
+}

@@ -38,6 +38,10 @@ fn check_names(names: [Text]) {
 }
 
 fn by_name(names: [Text], text: Str) -> Line {
+  if text.starts_with("#") {
+    fail Unreadable { why: "this line could be a comment or an event" }
+  }
+
   cells = cells_of(text)
   if cells.size != names.size {
     fail Unreadable { why: "expected {names.size} cells, found {cells.size}" }
@@ -111,12 +115,16 @@ fn plain_event(
   event
 }
 
-fn is_skipped(line: Str) -> Bool { line.is_blank() or line.starts_with("#") }
+fn is_skipped(header: List<Text>?, line: Str) -> Bool {
+  if not line.starts_with("#") { return line.is_blank() }
+  names = header else return true
+  not names[0].starts_with("_") or cells_of(line).size != names.size
+}
 
 fn plain_answer(capacity: Size, lines: [Text], mode: Mode, latency: Int) -> Text {
   var header: List<Text>? = none, events = List<Event<Number>>()
   for at, line in lines {
-    if is_skipped(line) { continue }
+    if is_skipped(header, line) { continue }
     {
       names = header else {
         check_names(cells_of(line))
@@ -124,7 +132,7 @@ fn plain_answer(capacity: Size, lines: [Text], mode: Mode, latency: Int) -> Text
         continue
       }
 
-      later = lines[at + 1..].filter(each => not is_skipped(each))
+      later = lines[at + 1..].filter(each => not is_skipped(header, each))
       events.push(plain_event(names, events, line, later, latency))
     } catch e {
       return "UNREADABLE: line {at + 1}: {e.why}"
@@ -232,7 +240,7 @@ type Damage =
 
 type Damages = List<Damage> where it.size <= 4
 
-const odd_cells = ["0", "1", "1", "2", "3", "5", " 1 ", "a", "xx", "", "0,0", "pop", "_"]
+const odd_cells = ["0", "1", "1", "2", "3", "5", " 1 ", "a", "xx", "", "0,0", "pop", "_", "#"]
 const odd_lines = ["", "  ", "# 1,1", "junk"]
 
 fn damaged(take table: List<List<Text>>, damages: [Damage]) -> List<Text> {
@@ -269,6 +277,24 @@ test "a damaged capture gets the plain version's answer after every line" (
 ) {
   lines = damaged(captured(capacity, stimuli, resets, latency), damages)
   expect_agreement(capacity, lines, mode_for(may_underflow, may_repeat), latency)
+}
+
+test "whatever an ignored column holds, a capture gets the plain version's answer" (
+  capacity: Small,
+  stimuli: Stimuli,
+  latency: Small,
+  damages: Damages,
+  noted_line: u8,
+) {
+  column = each(0, 1)
+  note = each("#", "#2 retry", " #", "#,")
+  var table = captured(capacity, stimuli, [], latency)
+  noted = 1 + noted_line % (table.size - 1)
+  for at, edit cells in table {
+    cells.insert(column, if at == 0 { "_note" } else if at == noted { note } else { "ok" })
+  }
+
+  expect_agreement(capacity, damaged(table, damages), strict, latency)
 }
 
 // Damage seldom makes several pops wait at once with their cycles out of order.
