@@ -189,6 +189,45 @@ test "a cycle may repeat before a value comes, but only with consent" {
     == "passed: 4 events, peak occupancy 1 at cycle 1, 1 left in the queue, 1 cycle repeat allowed"
 }
 
+const split_edge = "H,full,count / 1,1,7,0,x,0,0 / 2,0,x,1,7,1,1"
+
+fn checked_with_consent(capture: Str) -> Text {
+  checked(capture, capacity: 1, mode: allow_cycle_repeats())
+}
+
+test "a split edge's second line may leave its flags blank, and still needs consent" {
+  capture = "{split_edge} / {each("", "# 9 / ")}{each("2", "02")},1,8,0,x,{each(",", "  , ", "0,")}"
+  expect checked_with_consent(capture)
+    == "passed: 3 events, peak occupancy 1 at cycle 1, 1 left in the queue, 1 cycle repeat allowed"
+  expect checked("{split_edge} / 2,1,8,0,x,,", capacity: 1)
+    == "FAILED: line 4, cycle 2 (event 2): the trace repeats this cycle; the model held []"
+}
+
+test "a flag on that line that isn't blank is read and checked" {
+  expect checked_with_consent("{split_edge} / 2,1,8,0,x,,1")
+    == "FAILED: line 4, cycle 2 (event 2): the count was 1; the model held []"
+  expect checked_with_consent("{split_edge} / 2,1,8,0,x,x,") == `UNREADABLE: line 4: full is "x"`
+  expect checked_with_consent("{split_edge} / 2,1,8,0,x,,\t")
+    == `UNREADABLE: line 4: count is "\x09"`
+}
+
+test "a blank flag is unreadable on any other line, and so is any other blank cell on that one" {
+  expect checked_with_consent("{split_edge} / {each(3, 1)},1,8,0,x,,")
+    == `UNREADABLE: line 4: full is ""`
+  expect checked_with_consent("H,full,count / 1,1,7,0,x,0,0 / 2,0,x,1,7,, / 2,1,8,0,x,,")
+    == `UNREADABLE: line 3: full is ""`
+  expect checked_with_consent("H,empty / 0,0,x,0,x,") == `UNREADABLE: line 2: empty is ""`
+  expect checked_with_consent("{split_edge} / 2,1,8,,x,,") == `UNREADABLE: line 4: pop is ""`
+}
+
+test "flags may be blank after a reset in the same cycle, or a pop that's waiting for its value" {
+  expect checked_with_consent("R,empty / 1,1,x,x,x,x,x / 1,0,1,7,0,x,")
+    == "passed: 2 events, peak occupancy 1 at cycle 1, 1 left in the queue, 1 cycle repeat allowed"
+  capture = "H,full / 1,1,7,0,x,0 / 2,0,x,1,x,1 / 2,1,8,0,x, / 3,0,x,0,7,1"
+  expect checked(capture, capacity: 1, mode: allow_cycle_repeats(), latency: 1)
+    == "passed: 4 events, peak occupancy 1 at cycle 1, 1 left in the queue, 1 cycle repeat allowed"
+}
+
 const second_pop = "a second pop in one cycle has no value of its own"
 
 test "with a latency, a second pop in one cycle is unreadable, unless the first is wrong" {
