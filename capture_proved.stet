@@ -119,6 +119,51 @@ pub proof fn pass_shared_no_value(
   }
 }
 
+// No flag goes unchecked for a whole cycle. In a pass, the first line of a cycle, unless it's a
+// reset, has in each flag column what the cells since the last reset say that it should.
+pub proof fn pass_checked_each_cycles_flags(
+  capacity: Size,
+  text: [u8],
+  mode: Mode,
+  latency: Latency,
+  start: Size,
+  at: Size,
+) {
+  spec lines = event_lines(text.line_list())
+
+  require start <= at, is_stretch(lines, start, at + 1)
+  require every earlier in 0..at { cycle_of(lines[earlier]) != cycle_of(lines[at]) }
+
+  claim if check_capture(capacity, text, mode, latency) returns :passed(_) {
+    has_true_flags(lines[at], capacity, held_after(lines[start..at]))
+  }
+
+  spec design = mode.design(capacity)
+  prove every seen: ProofOnly<List<Event<Hex>>> {
+    if seen.size == lines.size and reads_as(lines, latency, seen) and is_correct(design, seen) {
+      has_true_flags(lines[at], capacity, held_after(lines[start..at]))
+    }
+  } by {
+    correct_has_true_flags(design, lines, latency, seen, start, at)
+  }
+}
+
+spec fn held_after(lines: [Line]) -> Int {
+  lines.filter(line => is_accepted(line)).size - lines.count(line => is_good_pop(line))
+}
+
+spec fn has_true_flags(line: Line, capacity: Int, held: Int) -> Bool {
+  (if cell_in(line, :empty) is some(cell) {
+    cell == [if held == 0 { '1' } else { '0' }]
+  })
+    and (if cell_in(line, :full) is some(cell) {
+      cell == [if held == capacity { '1' } else { '0' }]
+    })
+    and if cell_in(line, :count) is some(cell) {
+      cell.parse_digits(10) is some(count) and count == held
+    }
+}
+
 // Whether these lines come at the start or just after a reset, and none of them is one.
 spec fn is_stretch(lines: [Line], start: Int, end: Int) -> Bool {
   0 <= start <= end <= lines.size

@@ -261,3 +261,20 @@ proof fn is_among_event_lines(texts: [[u8]], header: Int, at: Int) {
 
   if at < texts.size - 1 { is_among_event_lines(texts[..texts.size - 1], header, at) }
 }
+
+proof fn correct_has_true_flags(
+  design: Design,
+  lines: [Line],
+  latency: Int,
+  events: [Event<Hex>],
+  start: Int,
+  at: Int,
+) {
+  require reads_as(lines, latency, events), is_correct(design, events)
+  require start <= at < events.size, is_stretch(lines, start, at + 1)
+  require at == 0 or cycle_of(lines[at - 1]) != cycle_of(lines[at])
+
+  claim has_true_flags(lines[at], design.capacity, held_after(lines[start..at]))
+
+  events_follow_cells(lines, latency, events, start, at)
+}

@@ -169,7 +169,7 @@ fn bit(is_on: Bool) -> Text {
   if is_on { "1" } else { "0" }
 }
 
-// Returns the cells that a testbench would print for a correct queue, with the header first.
+// Returns the cells that a testbench would print for a correct queue.
 fn captured(capacity: Size, stimuli: [Stimulus], resets: [u8], latency: Size) -> List<List<Text>> {
   var model = Model<Small>.new(capacity), events = List<Event<Small>>()
   for at, stimulus in stimuli {
@@ -183,11 +183,17 @@ fn captured(capacity: Size, stimuli: [Stimulus], resets: [u8], latency: Size) ->
   }
 
   for _ in 0..=latency { events.push(model.drive()) }
+  for at, edit event in events { event.cycle = at + 2 }
+  printed(events, latency)
+}
 
+// Returns a trace's cells, with the header first. A flag that an event leaves out is blank.
+fn printed(events: [Event<Small>], latency: Size) -> List<List<Text>> {
   var table: List<List<Text>> = [known.map(name => Text(name))]
-  for at, event in events {
+  for event in events {
+    due = events.first_where(pop => pop.cycle == event.cycle - latency and pop.pop is not none)
     table.push([
-      "{at + 2}",
+      "{event.cycle}",
       bit(event.reset),
       bit(event.push is not none),
       bit(event.push is some(:refused(_))),
@@ -198,14 +204,10 @@ fn captured(capacity: Size, stimuli: [Stimulus], resets: [u8], latency: Size) ->
       },
       bit(event.pop is not none),
       "0",
-      if events.get(at - latency)?.pop is some(:returned(value)) {
-        (value + 9).hex(1).upper_ascii()
-      } else {
-        "xx"
-      },
-      bit(event.empty == true),
-      bit(event.full == true),
-      "{event.count else 0}",
+      if due?.pop is some(:returned(value)) { (value + 9).hex(1).upper_ascii() } else { "xx" },
+      event.empty.map(flag => bit(flag)) else "",
+      event.full.map(flag => bit(flag)) else "",
+      event.count.map(count => "{count}") else "",
     ])
   }
 
@@ -226,6 +228,47 @@ test "a correct queue's capture passes, with the plain version's summary" (
   lines = captured(capacity, stimuli, resets, latency).map(cells => cells.join(","))
   expect check_capture(capacity, lines.join("\n"), strict, latency) is :passed(_)
   expect_agreement(capacity, lines, strict, latency)
+}
+
+type Order = joined | pop_first | push_first
+data Edge { stimulus: Stimulus, order: Order }
+type Edges = List<Edge> where it.size <= 12
+
+// Returns a correct queue's trace, with edges split as README.md says: the flags are on the first
+// event alone.
+fn split_trace(capacity: Size, edges: [Edge], latency: Size) -> List<Event<Small>> {
+  var model = Model<Small>.new(capacity), events = List<Event<Small>>()
+  for cycle, edge in edges {
+    Stimulus { push, pop } = edge.stimulus
+    first = match edge.order {
+      :joined => model.drive(push, pop)
+      :pop_first => model.drive(pop: pop)
+      :push_first => model.drive(push)
+    }
+
+    events.push(Event { ..first, cycle })
+    if edge.order == :joined { continue }
+    second = if edge.order == :pop_first { model.drive(push) } else { model.drive(pop: pop) }
+    events.push(Event { cycle, push: second.push, pop: second.pop })
+  }
+
+  for idle in 0..=latency {
+    events.push(Event { ..model.drive(), cycle: edges.size + idle })
+  }
+
+  events
+}
+
+test "a correct queue's capture passes as its trace does, whichever edges are split" (
+  capacity: Small,
+  edges: Edges,
+  latency: Small,
+) {
+  mode = allow_cycle_repeats()
+  events = split_trace(capacity, edges, latency)
+  text = printed(events, latency).map(cells => cells.join(",")).join("\n")
+  :passed(summary) = replay(capacity, events, mode) else panic("the model's own trace passes")
+  expect check_capture(capacity, text, mode, latency) == :passed(summary)
 }
 
 // Each but the first two is done to one line. The numbers of lines and columns wrap around.
