@@ -28,6 +28,7 @@ The ticket for resets leaves these open. Each has the answer that keeps the rule
 20. The package never keeps a program that builds with it from being released, whichever calls and type of value it uses.
 21. In a pass, each good pop was checked against a value of its own, from a line that gave no other pop its value.
 22. Nothing in an ignored column can make a capture pass with one of its events skipped.
+23. In a pass, the first event of each cycle, unless it's a reset, had every flag column checked.
 
 ## Other rules
 - A capacity may be 0. That queue is both empty and full.

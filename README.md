@@ -96,10 +96,12 @@ If you have the whole text, call `check_capture(capacity, text)`. Both calls tak
 | `pop`, required | 0 or 1 | always |
 | `underflow` | 0 or 1 | `pop` is 1 |
 | `pop_data`, required | hex | `pop` is 1 and `underflow` isn't |
-| `empty`, `full` | 0 or 1 | always |
-| `count` | decimal | always |
+| `empty`, `full` | 0 or 1 | always, unless it's left blank (below) |
+| `count` | decimal | always, unless it's left blank (below) |
 
 A line whose `reset` is 1 is a reset. It needs a good `cycle` and the right number of cells, but none of the columns below `reset` is read for it, so they may be `x`.
+
+On a line whose cycle is that of the event just before it, an `empty`, `full` or `count` cell may be blank, and then isn't checked. Blank means nothing, or only spaces. On any other line that reads its flags, a blank one is unreadable. A repeated cycle still fails without your consent (see Opt-outs).
 
 An absent `reset`, `refused` or `underflow` means 0, and an absent `empty`, `full` or `count` isn't checked. Columns whose names begin with `_` are ignored, and a cell that isn't read may hold anything. Decimal is digits alone, up to 2^63 - 1. Hex is 0-9 and a-f in either case, unprefixed, of any width. A value is a `Hex`, which compares as a number and prints as `0xab` or `0x0`. `Hex.parse(digits)` makes one.
 
@@ -133,7 +135,7 @@ A replay is strict by default, so any pop on an empty queue fails, and so does a
 
 For both, pass `fifoscore.tolerate_underflow().plus(fifoscore.allow_cycle_repeats())`.
 
-`allow_cycle_repeats()` is your consent to split an edge in two. Events that share a cycle are then replayed in order, and each sees what the one before it left. For a push while full, give the pop and then the push. For a value that falls through, give the push first, and that value then counts toward the peak. Either way, put the edge's flags on the first event alone. If a capture has flag columns, they're checked on both lines, so the second line's flags have to describe the queue after the first. Split only the edges where the design is meant to do that, and keep the rest joined. A cycle that goes back still fails.
+`allow_cycle_repeats()` is your consent to split an edge in two. Events that share a cycle are then replayed in order, and each sees what the one before it left. For a push while full, give the pop and then the push. For a value that falls through, give the push first, and that value then counts toward the peak. Either way, put the edge's flags on the first event alone. In a capture, leave them blank on the second line, where any that isn't blank is checked against the queue after the first. Split only the edges where the design is meant to do that, and keep the rest joined. A cycle that goes back still fails.
 
 Each function is the only way to get its opt-out, and neither gives the other. A sign-off suite forbids either or both in its package.stet, and a program that uses a forbidden one then doesn't build:
 
@@ -164,6 +166,7 @@ Each function is the only way to get its opt-out, and neither gives the other. A
 - A capture passes only if it has an event that isn't a reset, and every event line was understood.
 - In a pass, no line after the header was skipped that has a cell for each column, unless a cell that begins with `#` is in a column that isn't ignored.
 - In a pass, every good pop's value was read as hex, from the first line, counting its own, whose cycle is the pop's plus the latency. It's the oldest value that was waiting at that pop, of those pushed since the last reset. No two pops had their values from the same line.
+- In a pass, the first event of each cycle, unless it's a reset, had the right value in every flag column.
 - Values are compared as numbers, at any width.
 - A readable capture gets the verdict that `replay` gives its events in the same mode, with a mismatch's line added. One that would pass with nothing but resets is unreadable instead.
 - Any other answer is the first problem, with its line, and the capture really has that problem.

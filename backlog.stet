@@ -5,7 +5,7 @@ part proofs/backlog
 import ./answer { Answer, Problem }
 import ./capture_rules {
   Context, Line, answers_lines, context_at, cycle_of, ends_wait, has_popped_in, is_line_problem,
-  is_value_taken, needs_value, reads_as,
+  is_value_taken, needs_value, reads_as, repeats_cycle,
 }
 import ./fifoscore { Mode, Scoreboard }
 import ./hex { Hex }
@@ -127,8 +127,9 @@ fn Backlog.keep(edit self, cells: Cells) {
   if @is_closed { return }
   @is_closed = @rows.last() is some(last) and not is_in_order(last.event.cycle, cells.cycle, @mode)
 
-  if @last_cycle != cells.cycle { @has_popped = false }
-  row = Row.read(cells, is_value_taken: @has_popped and @latency > 0)
+  is_repeat = @last_cycle == cells.cycle
+  if not is_repeat { @has_popped = false }
+  row = Row.read(cells, is_repeat, is_value_taken: @has_popped and @latency > 0)
   @last_cycle = cells.cycle
   if row.awaits_value { @has_popped = true }
   @rows.push_back(row)

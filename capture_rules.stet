@@ -105,10 +105,17 @@ pub spec data Context {
   popped: [u8]? = none,
   // Whether a pop here would be its cycle's second to wait for a value.
   is_value_taken: Bool = false,
+  // Whether the line has the cycle of the event just before it.
+  is_repeat: Bool = false,
 }
 
-spec fn cell_for(line: Line, context: Context, column: Column) -> [u8]? {
-  if column == :pop_data { context.popped } else { cell_in(line, column) }
+// Where a cycle repeats, a blank flag is as good as absent.
+pub spec fn cell_for(line: Line, context: Context, column: Column) -> [u8]? {
+  match column {
+    :pop_data => context.popped
+    :empty | :full | :count if context.is_repeat and cell_in(line, column) is some([]) => none
+    else => cell_in(line, column)
+  }
 }
 
 spec fn is_good_cell(line: Line, context: Context, column: Column) -> Bool {
@@ -156,8 +163,8 @@ pub spec fn spells(cell: [u8]?, value: Hex) -> Bool {
   cell is some(digits) and value.number() == value_of_digits(digits, 16)
 }
 
-spec fn is_flag(line: Line, column: Column, flag: Bool?) -> Bool {
-  if cell_in(line, column) is none { flag is none } else { flag == is_one(line, column) }
+spec fn is_flag(line: Line, context: Context, column: Column, flag: Bool?) -> Bool {
+  if cell_for(line, context, column) is none { flag is none } else { flag == is_one(line, column) }
 }
 
 // Whether this is the event that one would build by hand from a line that's understood. Only an
@@ -183,7 +190,7 @@ pub spec fn shows(line: Line, context: Context, event: Event<Hex>) -> Bool {
     some(:underflow(_)) => is_one(line, :pop) and is_one(line, :underflow)
   }
 
-  count_matches = match cell_in(line, :count) {
+  count_matches = match cell_for(line, context, :count) {
     none => event.count is none
     some(cell) => event.count is some(count) and count == value_of_digits(cell, 10)
   }
@@ -193,8 +200,8 @@ pub spec fn shows(line: Line, context: Context, event: Event<Hex>) -> Bool {
     and not event.reset
     and push_matches
     and pop_matches
-    and is_flag(line, :empty, event.empty)
-    and is_flag(line, :full, event.full)
+    and is_flag(line, context, :empty, event.empty)
+    and is_flag(line, context, :full, event.full)
     and count_matches
 }
 
@@ -218,6 +225,12 @@ pub spec fn is_value_taken(lines: [Line], latency: Int, at: Int) -> Bool {
   latency > 0 and cycle_of(lines[at]) is some(cycle) and has_popped_in(lines[..at], cycle)
 }
 
+pub spec fn repeats_cycle(lines: [Line], at: Int) -> Bool {
+  require 0 <= at < lines.size
+
+  at > 0 and cycle_of(lines[at - 1]) == cycle_of(lines[at])
+}
+
 // The cell that gives its value to the pop on one of a capture's event lines. The search starts at
 // the pop's own line, which can only end it if the latency is 0.
 spec fn popped_at(lines: [Line], latency: Int, at: Int) -> [u8]? {
@@ -235,6 +248,7 @@ pub spec fn context_at(lines: [Line], latency: Int, at: Int) -> Context {
   Context {
     popped: popped_at(lines, latency, at),
     is_value_taken: is_value_taken(lines, latency, at),
+    is_repeat: repeats_cycle(lines, at),
   }
 }
 

@@ -2,7 +2,8 @@
 
 import ./answer { Problem }
 import ./capture_rules {
-  Context, Line, cell_in, line_of, cycle_of, is_line_problem, is_understood, needs_value, shows,
+  Context, Line, cell_for, cell_in, line_of, cycle_of, is_line_problem, is_understood, needs_value,
+  shows,
 }
 import ./columns { Column, Layout, split_cells }
 import ./hex { Hex }
@@ -65,15 +66,16 @@ pub spec fn says(line: Line, context: Context, event: Event<Hex>, problem: Probl
   is_line_problem(found, line, context)
 }
 
-// Reads a line, given whether an earlier pop has taken the late value of its cycle.
-pub fn Row.read(cells: Cells, is_value_taken: Bool) -> Row {
-  spec context = Context { is_value_taken }
+// Reads a line, given whether it has the cycle of the event before it, and whether an earlier pop
+// has taken that cycle's late value.
+pub fn Row.read(cells: Cells, is_repeat: Bool, is_value_taken: Bool) -> Row {
+  spec context = Context { is_repeat, is_value_taken }
 
   claim result.source == cells.source() and result.context == context
   claim result.awaits_value == (needs_value(cells.source()) and not is_value_taken)
 
   var event = Event<Hex> { cycle: cells.cycle }, problem: Problem? = none
-  fill(edit event, cells, is_value_taken) catch first { problem = first }
+  fill(edit event, cells, is_repeat, is_value_taken) catch first { problem = first }
   awaits_value = event.pop is some(:returned(_))
   Row {
     line: cells.line,
@@ -105,7 +107,7 @@ fn popped_value(pop_data: [u8]?) -> Hex fails Problem {
 }
 
 // Reads the cells in the order of their columns, as far as the first bad one.
-fn fill(edit event: Event<Hex>, cells: Cells, is_value_taken: Bool) fails Problem {
+fn fill(edit event: Event<Hex>, cells: Cells, is_repeat: Bool, is_value_taken: Bool) fails Problem {
   event.reset = cells.bit(:reset) == true
   if event.reset { return }
 
@@ -122,9 +124,9 @@ fn fill(edit event: Event<Hex>, cells: Cells, is_value_taken: Bool) fails Proble
     event.pop = if is_stale { :underflow(hex.zero) } else { :returned(hex.zero) }
   }
 
-  event.empty = cells.bit(:empty)
-  event.full = cells.bit(:full)
-  if cells.get(:count) is some(cell) { event.count = decimal(:count, cell) }
+  if cells.flag(:empty, is_repeat) is some(cell) { event.empty = bit(:empty, cell) }
+  if cells.flag(:full, is_repeat) is some(cell) { event.full = bit(:full, cell) }
+  if cells.flag(:count, is_repeat) is some(cell) { event.count = decimal(:count, cell) }
 }
 
 // Returns none if the capture has no such column.
@@ -143,11 +145,24 @@ pub fn Cells.required(self, column: Column) -> [u8] {
   @get(column) else never
 }
 
-fn Cells.bit(self, column: Column) -> Bool? fails Problem {
-  match try @get(column) {
+// Returns none if there's nothing to check. A design shows its flags once in a cycle, so a line
+// that repeats the cycle may leave them blank.
+fn Cells.flag(self, column: Column, is_repeat: Bool) -> [u8]? {
+  proved require column is :empty | :full | :count
+
+  claim result == cell_for(@source(), Context { is_repeat }, column)
+
+  cell = try @get(column)
+  if is_repeat and cell.is_empty() { none } else { cell }
+}
+
+fn Cells.bit(self, column: Column) -> Bool? fails Problem { bit(column, try @get(column)) }
+
+fn bit(column: Column, cell: [u8]) -> Bool fails Problem {
+  match cell {
     ['0'] => false
     ['1'] => true
-    cell => fail bad_cell(column, cell)
+    else => fail bad_cell(column, cell)
   }
 }
 

@@ -5,7 +5,7 @@ const every_column = "cycle,reset,push,refused,push_data,pop,underflow,pop_data,
 fn event_on(line: Str, header: Str = all_but_reset) -> Event<Hex> {
   layout = Layout.parse(header)
   cells = Cells.parse(layout, 2, line)
-  var row = Row.read(cells, is_value_taken: false)
+  var row = Row.read(cells, is_repeat: false, is_value_taken: false)
   if row.awaits_value { row.supply(cells.required(:pop_data)) }
   if row.problem is some(problem) { fail problem }
   row.event
@@ -82,7 +82,8 @@ test "the wrong number of cells comes before any bad one" {
 
 test "a missing value comes before a bad flag" {
   layout = Layout.parse(all_but_reset)
-  var row = Row.read(Cells.parse(layout, 2, "7,0,0,0,1,0,a,x,0,0"), is_value_taken: false)
+  var row =
+    Row.read(Cells.parse(layout, 2, "7,0,0,0,1,0,a,x,0,0"), is_repeat: false, is_value_taken: false)
   row.supply(none)
   expect row.problem == :missing_value
 }

@@ -77,6 +77,7 @@ spec fn tracks(row: Row, lines: [Line], latency: Int, at: Int, offered: Int) -> 
     and offered <= lines.size
     and row.source == lines[at]
     and row.context.is_value_taken == is_value_taken(lines, latency, at)
+    and row.context.is_repeat == repeats_cycle(lines, at)
     and if row.awaits_value {
       every later in at..offered { not ends_wait(lines[later], row.event.cycle + latency) }
     } else {

@@ -109,9 +109,13 @@ fn plain_event(
     }
   }
 
-  if line.has("empty") { event.empty = is_set(line, "empty") }
-  if line.has("full") { event.full = is_set(line, "full") }
-  if line.has("count") { event.count = number(line, "count") }
+  is_repeat = earlier.last()?.cycle == event.cycle
+  checked = ["empty", "full", "count"].filter(
+    name => line.get(name) is some(cell) and not (is_repeat and cell == "")
+  )
+  if checked.has("empty") { event.empty = is_set(line, "empty") }
+  if checked.has("full") { event.full = is_set(line, "full") }
+  if checked.has("count") { event.count = number(line, "count") }
   event
 }
 
@@ -320,6 +324,17 @@ test "a damaged capture gets the plain version's answer after every line" (
 ) {
   lines = damaged(captured(capacity, stimuli, resets, latency), damages)
   expect_agreement(capacity, lines, mode_for(may_underflow, may_repeat), latency)
+}
+
+test "a damaged capture with split edges gets the plain version's answer" (
+  capacity: Small,
+  edges: Edges,
+  latency: Small,
+  damages: Damages,
+  may_repeat: Bool,
+) {
+  lines = damaged(printed(split_trace(capacity, edges, latency), latency), damages)
+  expect_agreement(capacity, lines, mode_for(may_underflow: false, may_repeat), latency)
 }
 
 test "whatever an ignored column holds, a capture gets the plain version's answer" (
