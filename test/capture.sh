@@ -26,6 +26,12 @@ expect_answer() {
   [ "$code: $output" = "$1: $2" ] || { echo "expected '$1: $2', but got '$code: $output'"; exit 1; }
 }
 
+# Takes a standard input that can't be read.
+expect_read_error() {
+  expect_answer 2 '' 2> error.txt
+  [ -s error.txt ] || { echo "expected an error to be printed"; exit 1; }
+}
+
 # Prints ten million events of a queue that fills to a depth and stays there, given that and its
 # latency. Its values have 72 bits.
 long_capture() {
@@ -45,6 +51,8 @@ build ''
 sed -n '/^    # run/,/^$/s/^    //p' section.md |
   expect_answer 1 "$(sed -n 's/^    FAILED/FAILED/p' section.md)"
 expect_answer 2 'UNREADABLE: the capture has no events' < /dev/null
+expect_read_error < src
+expect_read_error <&-
 long_capture 1 1 |
   expect_answer 0 'passed: 10,000,000 events, peak occupancy 1 at cycle 0, 1 left in the queue'
 
