@@ -56,7 +56,8 @@ A capture is the text that a testbench prints, with the queue's signals just bef
 import io
 import hw/fifoscore { CaptureChecker }
 
-fn main() -> u8 {
+// A failure that left main would exit with 1, which here means a mismatch.
+fn main() -> u8 fails nothing {
   var checker = CaptureChecker.new(capacity: 2, latency: 1)
   io.each_stdin_line(line => checker.add_line(line))
 
