@@ -59,7 +59,10 @@ import hw/fifoscore { CaptureChecker }
 // A failure that left main would exit with 1, which here means a mismatch.
 fn main() -> u8 fails nothing {
   var checker = CaptureChecker.new(capacity: 2, latency: 1)
-  io.each_stdin_line(line => checker.add_line(line))
+  io.each_stdin_line(line => checker.add_line(line)) catch error {
+    Log.line("{error}")
+    return 2
+  }
 
   answer = checker.answer()
   Console.print("{answer}")
@@ -80,6 +83,8 @@ fn main() -> u8 fails nothing {
 For that capture, it prints:
 
     FAILED: line 4, cycle 2 (event 1): a pop returned 0x6, which isn't the oldest value; the model held [0x7]
+
+If it can't read its input, it prints the error and no answer, and exits with 2.
 
 If you have the whole text, call `check_capture(capacity, text)`. Both calls take text or bytes, and optionally a `mode` (see Opt-outs) and then a `latency`. `add_line` takes a whole line, with or without its LF or CRLF. You can ask for `answer()` at any point, which gives that of the text so far and changes nothing.
 

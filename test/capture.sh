@@ -71,7 +71,8 @@ awk 'BEGIN {
   'passed: 10,000,000 events, peak occupancy 1 at cycle 0, 0 left in the queue, 5,000,000 values dropped by reset'
 
 # The whole text at once. With a deep queue and a long latency, a slow search would show.
-build 's/var checker = .*/text = io.read_stdin()/; /each_stdin_line/d; s/ { CaptureChecker }//
+build '/var checker/d; s/io.each_stdin_line.* catch/text = io.read_stdin() catch/
+  s/ { CaptureChecker }//
   s/checker.answer()/fifoscore.check_capture(100_001, text, latency: 100_000)/'
 long_capture 100000 100000 | expect_answer 0 \
   'passed: 10,000,000 events, peak occupancy 100000 at cycle 99999, 100000 left in the queue'
