@@ -70,6 +70,18 @@ awk 'BEGIN {
 }' | expect_answer 0 \
   'passed: 10,000,000 events, peak occupancy 1 at cycle 0, 0 left in the queue, 5,000,000 values dropped by reset'
 
+# Each edge of a full queue is split, with its flags on the first line, and has a comment to be told
+# from an event.
+build 's/latency: 1/mode: fifoscore.allow_cycle_repeats(), &/'
+awk 'BEGIN {
+  print "_note,cycle,push,push_data,pop,pop_data,full,count\n,0,1,7,0,x,0,0\n,1,1,7,0,x,0,1"
+  for (cycle = 2; cycle < 3333334; cycle++) {
+    print "# pop, then push\n," cycle ",0,x,1,7,1,2\n," cycle ",1,7,0,x,,"
+  }
+  print "," cycle ",0,x,0,7,1,2"
+}' | expect_answer 0 \
+  'passed: 6,666,667 events, peak occupancy 2 at cycle 1, 2 left in the queue, 3,333,332 cycle repeats allowed'
+
 # The whole text at once. With a deep queue and a long latency, a slow search would show.
 build '/var checker/d; s/io.each_stdin_line.* catch/text = io.read_stdin() catch/
   s/ { CaptureChecker }//
