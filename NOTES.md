@@ -1,9 +1,8 @@
 # Notes
 
 ## Open questions
-The ticket for resets leaves these open. Each has the answer that keeps the rules below.
-- May the cycle count start again at a reset? Here it may not, by rule 9. Only the queue starts afresh, so a testbench has to print a count that its reset doesn't clear.
-- Does a reset cancel a pop that's still waiting for its value? Here it doesn't, by rule 12. The value comes from the usual line, even if that's a reset or follows one, and is checked against what the queue held at the pop. So an `x` there makes the capture unreadable.
+- Should a `#` be refused in a first column that isn't ignored, but isn't always read? With `pop_data` first, `#,1,1,7,0` could be a push whose unread cell is `#`, and `push_data`, `refused` and `underflow` are alike. Here it's a comment, since the ticket skips every other line that begins with `#`.
+- Does rule 20 cover a program that says `must not panic`? Here it doesn't. Such a program builds, but its release refuses the package's calls, since they panic after 2^63 - 1 events or lines.
 
 ## Rules that must always hold
 1. Any trace produced by driving the model itself passes. So the model holds back a pop while it's empty, as a correct consumer does, and its trace shows no pop in that cycle.

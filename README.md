@@ -90,7 +90,7 @@ If you have the whole text, call `check_capture(capacity, text)`. Both calls tak
 
 **Form.** Lines end in LF or CRLF, though the last needn't, and all are numbered from 1. Blank lines and lines that begin with `#` are skipped. Commas separate cells, and spaces around a cell are ignored. The first other line names the columns, in any order, and each later one is an event.
 
-**If the first column's name begins with `_`, its cells mustn't begin with `#`.** A later line that begins with `#` and has as many cells as there are columns could then be a comment or an event, so it's unreadable. Every other line that begins with `#` is skipped. To write any note that you like, put its column somewhere else.
+**If the first column's name begins with `_`, its cells mustn't begin with `#`.** A later line that begins with `#` and has as many cells as there are columns could then be a comment or an event, so it's unreadable. Every other line that begins with `#` is skipped. To write any note that you like, put `cycle` first.
 
 | Column | Holds | Read when |
 |-|-|-|
@@ -109,7 +109,7 @@ A line whose `reset` is 1 is a reset. It needs a good `cycle` and the right numb
 
 On a line whose cycle is that of the event just before it, an `empty`, `full` or `count` cell may be blank, and then isn't checked. Blank means nothing, or only spaces. On any other line that reads its flags, a blank one is unreadable. A repeated cycle still fails without your consent (see Opt-outs).
 
-An absent `reset`, `refused` or `underflow` means 0, and an absent `empty`, `full` or `count` isn't checked. Columns whose names begin with `_` are ignored, and a cell that isn't read may hold anything. Decimal is digits alone, up to 2^63 - 1. Hex is 0-9 and a-f in either case, unprefixed, of any width. A value is a `Hex`, which compares as a number and prints as `0xab` or `0x0`. `Hex.parse(digits)` makes one.
+An absent `reset`, `refused` or `underflow` means 0, and an absent `empty`, `full` or `count` isn't checked. Columns whose names begin with `_` are ignored, and a cell that isn't read may hold anything but a `#` that begins its line. Decimal is digits alone, up to 2^63 - 1. Hex is 0-9 and a-f in either case, unprefixed, of any width. A value is a `Hex`, which compares as a number and prints as `0xab` or `0x0`. `Hex.parse(digits)` makes one.
 
 **Read latency** is 0 by default. With a latency of N above 0, a pop's `pop_data` comes from the first later line whose cycle is exactly N greater. All else comes from the pop's own line, which any problem with that value names. The value is missing if the capture first ends, passes that cycle, or has a line with a bad `cycle` or the wrong number of cells, or one that could be a comment or an event. So print that cycle's line even if it's idle. A reset doesn't cancel a pop that came before it, whose value is still needed even if it's due on a reset's line or after one.
 
@@ -187,6 +187,6 @@ Each function is the only way to get its opt-out, and neither gives the other. A
 - That the trace is whole, or was captured faithfully. A capture that's cut short is judged on the lines that it has, and a line that begins with `#` is skipped, unless it could be an event with an ignored first column. So check that the simulation finished, and that `events` is what you expect.
 - That the design spent long out of reset. One event that isn't a reset is enough for a capture, even an idle one.
 
-**Only tested:** reading standard input in the program above, the printed text, `answer.line()`, the names and order of a capture's columns, that answers without resets are just what they were before resets were added, that an importer can forbid each opt-out, that a program can be released whichever calls it makes (tried with 18 types of value), and that traces of 100 million cycles and captures of ten million lines go through.
+**Only tested:** reading standard input in the program above, the printed text, `answer.line()`, the names and order of a capture's columns, that resets change no answer for a trace or a capture that has none, that an importer can forbid each opt-out, that a program can be released whichever calls it makes (tried with 18 types of value), and that traces of 100 million cycles and captures of ten million lines go through.
 
 **Checked at run time:** a capacity or a latency mustn't be negative, which is checked where your code passes it. A trace may have at most 2^63 - 1 events, and a capture that many lines, which would take 292 years at a billion a second. Those two limits are the calls of `panic` that `stet add` reports. That they don't come sooner isn't proved, and is only tested to the sizes above. Because of them, a release refuses these calls under a `must not panic` of your own, so write `must only panic explicitly` there. The package has no unproved guards.
