@@ -187,6 +187,6 @@ Each function is the only way to get its opt-out, and neither gives the other. A
 - That the trace is whole, or was captured faithfully. A capture that's cut short is judged on the lines that it has, and a line that begins with `#` is skipped, unless it could be an event with an ignored first column. So check that the simulation finished, and that `events` is what you expect.
 - That the design spent long out of reset. One event that isn't a reset is enough for a capture, even an idle one.
 
-**Only tested:** reading standard input in the program above, the printed text, `answer.line()`, the names and order of a capture's columns, that resets change no answer for a trace or a capture that has none, that an importer can forbid each opt-out, that a program can be released whichever calls it makes (tried with 18 types of value), and that traces of 100 million cycles and captures of ten million lines go through.
+**Only tested:** reading standard input in the program above, the printed text, `answer.line()`, the names and order of a capture's columns, that an importer can forbid each opt-out, that a program can be released whichever calls it makes (tried with 18 types of value), and that traces of 100 million cycles and captures of ten million lines go through.
 
 **Checked at run time:** a capacity or a latency mustn't be negative, which is checked where your code passes it. A trace may have at most 2^63 - 1 events, and a capture that many lines, which would take 292 years at a billion a second. Those two limits are the calls of `panic` that `stet add` reports. That they don't come sooner isn't proved, and is only tested to the sizes above. Because of them, a release refuses these calls under a `must not panic` of your own, so write `must only panic explicitly` there. The package has no unproved guards.
