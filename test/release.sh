@@ -46,6 +46,28 @@ fn main() {
 STET
 expect_release 0 'passed: 2 events, peak occupancy 1 at cycle 1, 0 left in the queue'
 
+# The calls panic after 2^63 - 1 events, which only the second of these lines rules out.
+write_replay_under() {
+  cat > src/main.stet <<STET
+$1
+
+import hw/fifoscore { Event, replay }
+
+fn main() -> u8 {
+  events: List<Event<u8>> = [Event { cycle: 1, push: :accepted(7) }]
+  if replay(2, events) is :passed(_) { 0 } else { 1 }
+}
+STET
+}
+
+write_replay_under 'must only panic explicitly'
+expect_release 0 ''
+
+write_replay_under 'must not panic'
+stet build
+if stet release > refusal.txt 2>&1; then echo "this shouldn't be released"; exit 1; fi
+grep -q 'error: unproved: `replay` may panic' refusal.txt || { cat refusal.txt; exit 1; }
+
 # Here it's another package that replays the trace.
 start_project signoff
 cat > signoff.stet <<'STET'

@@ -386,3 +386,49 @@ test "a capture that's in reset so far can still leave it" {
   expect "{checker.answer()}"
     == "passed: 4 events, peak occupancy 1 at cycle 2, 0 left in the queue"
 }
+
+test "a checker takes several lines at once, and an empty text is a blank line" {
+  var checker = CaptureChecker.new(2)
+  checker.add_line("{usual_header}\r\n1,1,7,0,x\n")
+  checker.add_line("")
+  checker.add_line("# drain\n2,0,x,1,8")
+  expect "{checker.answer()}"
+    == "FAILED: line 5, cycle 2 (event 1): a pop returned 0x8, which isn't the oldest value; the model held [0x7]"
+}
+
+test "a checker that's copied while a pop waits shares nothing with its copy" {
+  var original = CaptureChecker.new(2, latency: 1)
+  original.add_line("{usual_header}\n1,1,7,0,x\n2,0,x,1,x")
+  var duplicate = copy original
+  original.add_line("3,0,x,0,7")
+  expect "{duplicate.answer()}" == "UNREADABLE: line 3: the pop's value is missing"
+
+  duplicate.add_line("3,0,x,0,8")
+  expect "{original.answer()}"
+    == "passed: 3 events, peak occupancy 1 at cycle 1, 0 left in the queue"
+  expect "{duplicate.answer()}"
+    == "FAILED: line 3, cycle 2 (event 1): a pop returned 0x8, which isn't the oldest value; the model held [0x7]"
+}
+
+test "a # begins a comment if the first column isn't ignored, even where its cell isn't read" {
+  expect checked("pop_data,cycle,push,push_data,pop / x,1,1,7,0 / #,2,1,8,0")
+    == "passed: 1 event, peak occupancy 1 at cycle 1, 1 left in the queue"
+}
+
+test "a line that's one tab isn't blank" {
+  expect checked("H / 1,1,7,0,x / \t") == "UNREADABLE: line 3: expected 5 cells, found 1"
+}
+
+test "a refused push passes only if the queue is full, as one with no capacity always is" {
+  expect checked("H,refused,empty,full / 1,1,0A,0,x,1,1,1", capacity: 0)
+    == "passed: 1 event, peak occupancy 0, 0 left in the queue"
+  expect checked("H,refused,empty,full / 1,1,0A,0,x,1,1,0", capacity: 1)
+    == "FAILED: line 2, cycle 1 (event 0): a queue with room refused 0xa; the model held []"
+}
+
+test "resets may share their cycles with pushes and a pop that's waiting for its value" {
+  first_cycle = "1,1,7,0,x,0,0 / 1,x,x,x,x,1, / 1,1,8,0,x,0,"
+  capture = "H,reset,count / {first_cycle} / 2,0,x,1,x,0,1 / 2,x,x,x,x,1,x / 3,0,x,0,8,0,0"
+  expect checked(capture, mode: allow_cycle_repeats(), latency: 1)
+    == "passed: 6 events, peak occupancy 1 at cycle 1, 0 left in the queue, 3 cycle repeats allowed, 1 value dropped by reset"
+}
