@@ -7,10 +7,11 @@ import ./capture_rules {
   Context, Line, answers_lines, context_at, cycle_of, ends_wait, has_popped_in, is_line_problem,
   is_value_taken, needs_value, reads_as, repeats_cycle,
 }
-import ./fifoscore { Mode, Scoreboard }
 import ./hex { Hex }
+import ./mode { Mode }
 import ./row { Cells, Row }
 import ./rules { Design, is_correct }
+import ./scoreboard { Scoreboard }
 import ./trace { Event }
 
 // How many cycles after a pop its value appears.

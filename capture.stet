@@ -7,8 +7,8 @@ import ./capture_rules {
   line_of,
 }
 import ./columns { Layout }
-import ./fifoscore { Mode, strict }
 import ./hex { Hex }
+import ./mode { Mode, strict }
 import ./model
 import ./row { Cells }
 import ./rules { Design }

@@ -80,6 +80,14 @@ for forged in 'tolerates_underflow: true, allows_cycle_repeats: true' \
   expect_refusal private-field
 done
 
+# Nor can a program take an opt-out from the module that the marked functions get theirs from.
+cat > src/main.stet <<'STET'
+import hw/fifoscore/mode
+
+fn main() { Console.print("{mode.with_underflow.tolerates_underflow}") }
+STET
+expect_refusal not-listed
+
 write_suite 'fifoscore.strict' 'uses nothing'
 expect_output 'FAILED: cycle 1 (event 0): an empty queue was popped; the model held []'
 
