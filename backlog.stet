@@ -7,9 +7,10 @@ import ./capture_rules {
   Context, Line, answers_lines, context_at, cycle_of, ends_wait, has_popped_in, is_line_problem,
   is_value_taken, needs_value, reads_as, repeats_cycle,
 }
+import ./cells { Cells }
 import ./hex { Hex }
 import ./mode { Mode }
-import ./row { Cells, Row }
+import ./row { Row }
 import ./rules { Design, is_correct }
 import ./scoreboard { Scoreboard }
 import ./trace { Event }
@@ -153,7 +154,7 @@ fn Backlog.offer(edit self, at: Size, cells: Cells) {
   if not row.awaits_value { return }
   pop_cycle = cells.cycle - @latency
   if pop_cycle == row.event.cycle {
-    row.supply(cells.required(:pop_data))
+    row.supply(cells.required_cell(:pop_data))
   } else if pop_cycle > row.event.cycle {
     row.supply(none)
   }

@@ -6,11 +6,11 @@ import ./capture_rules {
   answers_bad_header, cells_of, event_lines, has_bad_header, header_at, is_right_answer, is_skipped,
   line_of,
 }
+import ./cells { Cells }
 import ./columns { Layout }
 import ./hex { Hex }
 import ./mode { Mode, strict }
 import ./model
-import ./row { Cells }
 import ./rules { Design }
 import ./trace { Event }
 

@@ -130,7 +130,9 @@ pub spec fn is_good_up_to(line: Line, context: Context, count: Int) -> Bool {
     and every column: Column { Int(column) >= count or is_good_cell(line, context, column) }
 }
 
-pub spec fn is_understood(line: Line, context: Context) -> Bool { is_good_up_to(line, context, 11) }
+pub spec fn is_understood(line: Line, context: Context) -> Bool {
+  is_good_up_to(line, context, Column.all.size)
+}
 
 // Whether the line really has this problem, and none that comes before it.
 pub spec fn is_line_problem(problem: Problem, line: Line, context: Context) -> Bool {

@@ -20,10 +20,12 @@ pub table Column | is_required: Bool {
   count          | false
 }
 
+const column_count = Column.all.size
+
 // How many cells a capture's lines have, and which of them holds each column.
 pub type Layout {
   pub readonly width: Size,
-  positions: [Size?; 11],
+  positions: [Size?; column_count],
   is_first_ignored: Bool,
   // The header's cells. Only proofs have this.
   pub readonly names: ProofOnly<List<List<u8>>>,
@@ -38,7 +40,7 @@ pub fn Layout.parse(header: [u8]) -> Layout fails Problem {
   claim if fails problem { is_header_problem(problem, cells_of(header)) }
 
   names = split_cells(header)
-  var positions: [Size?; 11] = [none; 11]
+  var positions: [Size?; column_count] = [none; column_count]
   for at, name in names {
     invariant has_good_names(names, at)
     invariant every column: Column {

@@ -1,3 +1,5 @@
+import ./columns { Column, Layout }
+
 const all_but_reset = "cycle,push,refused,push_data,pop,underflow,pop_data,empty,full,count"
 const every_column = "cycle,reset,push,refused,push_data,pop,underflow,pop_data,empty,full,count"
 
@@ -6,7 +8,7 @@ fn event_on(line: Str, header: Str = all_but_reset) -> Event<Hex> {
   layout = Layout.parse(header)
   cells = Cells.parse(layout, 2, line)
   var row = Row.read(cells, is_repeat: false, is_value_taken: false)
-  if row.awaits_value { row.supply(cells.required(:pop_data)) }
+  if row.awaits_value { row.supply(cells.required_cell(:pop_data)) }
   if row.problem is some(problem) { fail problem }
   row.event
 }
@@ -24,7 +26,7 @@ test "each cell goes to its own part of the event" {
   expect event_on(" 007 , 1,1,0A, 1,1,b, 1,0,0 ") == Event {
     cycle: 7,
     push: :refused(a),
-    pop: :underflow(hex.zero),
+    pop: :underflow(unread_stale_value),
     empty: true,
     full: false,
     count: 0,
@@ -44,14 +46,14 @@ test "a cell that isn't read may hold anything" {
 }
 
 test "a reset's other cells aren't read" {
-  rest = ",{each("x", "", "0", "1")}".repeat(9)
+  rest = ",{each("x", "", "0", "1")}".repeat(Column.all.size - 2)
   expect event_on("7,1{rest}", every_column) == Event { cycle: 7, reset: true }
 }
 
 test "the first bad cell in the table's order is reported, whatever the line's order" {
   good = ["7", "0", "1", "1", "a", "1", "0", "a", "0", "0", "0"]
-  first = each(0..11)
-  cells = List.filled_by(11, at => if at < first { good[at] } else { "z" })
+  first = each(0..Column.all.size)
+  cells = List.filled_by(Column.all.size, at => if at < first { good[at] } else { "z" })
   header = every_column.split(',').list().reversed().join(",")
   expect problem_on(cells.reversed().join(","), header) == "{Column.all[first].name} is \"z\""
 }
@@ -78,6 +80,15 @@ test "a tab isn't a space" {
 test "the wrong number of cells comes before any bad one" {
   expect problem_on("junk") == "expected 10 cells, found 1"
   expect problem_on("x,0,0,0,0,0,0,0,0,0,") == "expected 10 cells, found 11"
+}
+
+test "a good pop isn't in its event until its value has come" {
+  layout = Layout.parse(all_but_reset)
+  var row =
+    Row.read(Cells.parse(layout, 2, "7,0,0,0,1,0,a,0,0,1"), is_repeat: false, is_value_taken: false)
+  expect row.awaits_value and row.event.pop is none
+  row.supply("b")
+  expect not row.awaits_value and row.event.pop == :returned(try Hex.parse("b"))
 }
 
 test "a missing value comes before a bad flag" {
