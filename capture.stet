@@ -1,7 +1,7 @@
 // Checks the text of a capture, a line at a time.
 
 import ./answer { Answer }
-import ./backlog { Backlog, Latency, is_final }
+import ./backlog { Latency }
 import ./capture_rules {
   answers_bad_header, cells_of, event_lines, has_bad_header, header_at, is_right_answer, is_skipped,
   line_of,
@@ -9,6 +9,7 @@ import ./capture_rules {
 import ./cells { Cells }
 import ./columns { Layout }
 import ./hex { Hex }
+import ./judge { Judge, is_final }
 import ./mode { Mode, strict }
 import ./model
 import ./rules { Design }
@@ -16,7 +17,7 @@ import ./trace { Event }
 
 // Checks a capture that's too long to keep in memory.
 pub type CaptureChecker {
-  backlog: Backlog,
+  judge: Judge,
   line_count: Int = 0,
   // This is none until a line has named the columns.
   layout: Layout? = none,
@@ -29,8 +30,8 @@ pub type CaptureChecker {
     some(answer) if has_bad_header(@texts) => answers_bad_header(answer, @texts)
     some(answer) => is_final(answer, @design(), @latency(), event_lines(@texts), @events())
     none => @line_count == @texts.size
-      and @backlog.is_unsettled()
-      and @backlog.lines == event_lines(@texts)
+      and @judge.is_unsettled()
+      and @judge.lines == event_lines(@texts)
       and match @layout {
         none => header_at(@texts) is none
         some(layout) => header_at(@texts) is some(at) and layout.names == cells_of(@texts[at])
@@ -41,12 +42,12 @@ pub type CaptureChecker {
     @design() == (old self).design() and @latency() == (old self).latency()
   }
 
-internal spec fn CaptureChecker.design(self) -> Design { @backlog.design() }
+internal spec fn CaptureChecker.design(self) -> Design { @judge.design() }
 
-internal spec fn CaptureChecker.latency(self) -> Int { @backlog.latency }
+internal spec fn CaptureChecker.latency(self) -> Int { @judge.latency() }
 
 // The events that have been replayed.
-internal spec fn CaptureChecker.events(self) -> [Event<Hex>] { @backlog.events() }
+internal spec fn CaptureChecker.events(self) -> [Event<Hex>] { @judge.events() }
 
 pub fn CaptureChecker.new(
   capacity: Size,
@@ -56,7 +57,7 @@ pub fn CaptureChecker.new(
   claim result.design() == mode.design(capacity) and result.latency() == latency
   claim result.texts.size == 0
 
-  CaptureChecker { backlog: Backlog.new(capacity, mode, latency) }
+  CaptureChecker { judge: Judge.new(capacity, mode, latency) }
 }
 
 // Adds the next line, with or without its LF or CRLF. A text of several lines adds them all.
@@ -83,7 +84,7 @@ pub fn CaptureChecker.answer(self) -> Answer {
   claim is_right_answer(result, @design(), @latency(), @texts, @events())
   claim never panics
 
-  @first_problem else @backlog.answer_at_end()
+  @first_problem else @judge.answer_at_end()
 }
 
 fn CaptureChecker.take_line(edit self, line: [u8]) {
@@ -97,12 +98,12 @@ fn CaptureChecker.take_line(edit self, line: [u8]) {
         and not has_bad_header(before)
         and header_at(before) is some(at) {
       next = line_of(@texts.size, cells_of(before[at]), line)
-      backlog.stays_final(
+      judge.stays_final(
         answer,
-        @backlog.design(),
-        @backlog.latency,
+        @judge.design(),
+        @judge.latency(),
         event_lines(before),
-        @backlog.events(),
+        @judge.events(),
         next,
       )
     }
@@ -121,9 +122,9 @@ fn CaptureChecker.take_line(edit self, line: [u8]) {
       return
     }
 
-    @first_problem = @backlog.add(Cells.parse(layout, @line_count, line))
+    @first_problem = @judge.add(Cells.parse(layout, @line_count, line))
   } catch problem {
-    @first_problem = @backlog.answer_at_break(@line_count, problem)
+    @first_problem = @judge.answer_at_bad_line(@line_count, problem)
   }
 }
 

@@ -2,7 +2,7 @@ import sim
 import tasks
 
 fn count_from(line_count: Int) -> Int {
-  var checker = CaptureChecker { backlog: Backlog.new(1, strict, 0), line_count }
+  var checker = CaptureChecker { judge: Judge.new(1, strict, 0), line_count }
   checker.add_line("")
   checker.line_count
 }

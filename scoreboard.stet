@@ -91,13 +91,23 @@ fn Scoreboard.fault_in(self, event: Event<T>) -> Fault<T>? {
   claim (result is none) == may_follow(@design(), @observed, event)
   claim if result is some(fault) { is_first_fault(fault, @design(), @observed, event) }
 
+  cycle_fault(self, @last_cycle, event.cycle)
+    else find_fault(@queue, event, @mode.tolerates_underflow)
+}
+
+// Returns what the scoreboard would find wrong with this cycle, straight after that last one. It
+// isn't a method, since importers can call a Scoreboard's public methods.
+pub fn cycle_fault<T: Key + Copy + Owned>(
+  board: Scoreboard<T>,
+  last: Int?,
+  cycle: Int,
+) -> Fault<T>? {
   // A trace that's out of order could hide a pop that really came before its push.
-  if @last_cycle is some(last) and event.cycle < last { return :earlier_than(last) }
+  if last is some(before) and cycle < before { return :earlier_than(before) }
 
   // The second event of a cycle sees the room or the value that the first one left, which could
   // hide a push on a full queue or a pop on an empty one.
-  if @last_cycle == event.cycle and not @mode.allows_cycle_repeats { return :repeated_cycle }
-  find_fault(@queue, event, @mode.tolerates_underflow)
+  if last == cycle and not board.mode.allows_cycle_repeats { :repeated_cycle } else { none }
 }
 
 // Has the model do what a faultless event did.

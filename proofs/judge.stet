@@ -1,10 +1,10 @@
-// How a backlog stands for the event lines that it has been given.
+// How a judge stands for the event lines that it has been given.
 
-part of backlog
+part of judge
 
-// Whether the backlog is up to date with its lines, and none of them has settled the answer.
-pub spec fn Backlog.is_unsettled(self) -> Bool {
-  is_consistent(self, @lines.size) and (@rows.size == 0 or @rows[0].awaits_value)
+// Whether the judge is up to date with its lines, and none of them has settled the answer.
+pub spec fn Judge.is_unsettled(self) -> Bool {
+  is_consistent(self, @lines.size) and (@backlog.rows.size == 0 or @backlog.rows[0].awaits_value)
 }
 
 // Whether this is the answer for these lines, and no later line can change it.
@@ -25,45 +25,34 @@ pub spec fn is_final(
 }
 
 // A row that awaits its value may only have been offered the first few lines.
-spec fn is_consistent(backlog: Backlog, offered: Int) -> Bool {
-  lines = backlog.lines
-  rows = backlog.rows.items()
-  events = backlog.events()
+spec fn is_consistent(judge: Judge, offered: Int) -> Bool {
+  lines = judge.lines
+  rows = judge.backlog.rows.items()
+  events = judge.events()
   kept = events.size + rows.size
-  in_order = if backlog.is_closed { rows.size - 1 } else { rows.size }
+  in_order = if judge.is_closed { rows.size - 1 } else { rows.size }
 
-  is_correct(backlog.design(), events)
-    and reads_as(lines, backlog.latency, events)
-    and are_complete(lines, backlog.latency, events.size)
+  is_correct(judge.design(), events)
+    and reads_as(lines, judge.latency(), events)
+    and are_complete(lines, judge.latency(), events.size)
     and kept <= lines.size
     and (every at, row in rows {
-      tracks(row, lines, backlog.latency, events.size + at, offered)
+      tracks(row, lines, judge.latency(), events.size + at, offered)
     })
     and (every later in 0..in_order {
       every earlier in 0..later { rows[earlier].event.cycle <= rows[later].event.cycle }
     })
-    and if backlog.is_closed {
-      rows.size > 0 and kept > 1 and is_refused(backlog.design(), lines[kept - 2], lines[kept - 1])
+    and if judge.is_closed {
+      rows.size > 0 and kept > 1 and is_refused(judge.design(), lines[kept - 2], lines[kept - 1])
     } else {
-      kept == lines.size and match backlog.last_cycle {
+      kept == lines.size and match judge.cycle.number {
         none => lines.size == 0
         some(cycle) => lines.size > 0
           and cycle_of(lines[lines.size - 1]) is some(shown)
           and shown == cycle
-          and backlog.has_popped == has_popped_in(lines, cycle)
+          and judge.cycle.has_good_pop == has_popped_in(lines, cycle)
       }
     }
-}
-
-spec fn is_current(backlog: Backlog, at: Int) -> Bool {
-  0 <= at < backlog.rows.size
-    and tracks(
-      backlog.rows[at],
-      backlog.lines,
-      backlog.latency,
-      backlog.events().size + at,
-      backlog.lines.size,
-    )
 }
 
 spec fn is_refused(design: Design, before: Line, line: Line) -> Bool {
@@ -103,6 +92,19 @@ proof fn stays_read(lines: [Line], latency: Int, events: [Event<Hex>], next: Lin
 
   claim reads_as(lines + [next], latency, events)
   claim are_complete(lines + [next], latency, events.size)
+}
+
+proof fn all_stay_tracked(before: [Row], after: [Row], lines: [Line], latency: Int, first: Int) {
+  require after.size == before.size, lines.size > 0, latency >= 0
+  require every at, row in before {
+    tracks(row, lines, latency, first + at, lines.size - 1)
+      and was_offered(row, after[at], lines[lines.size - 1], latency)
+  }
+
+  claim every at, row in after {
+    tracks(row, lines, latency, first + at, lines.size)
+      and row.event.cycle == before[at].event.cycle
+  }
 }
 
 pub proof fn stays_final(
