@@ -1,15 +1,19 @@
 // Checks the text of a capture, a line at a time.
 
+part proofs/capture
+
+import hint
 import ./answer { Answer }
 import ./backlog { Latency }
 import ./capture_rules {
   answers_bad_header, cells_of, event_lines, has_bad_header, header_at, is_right_answer, is_skipped,
-  line_of,
+  is_skipped_under, line_of,
 }
 import ./cells { Cells }
 import ./columns { Layout }
 import ./hex { Hex }
 import ./judge { Judge, is_final }
+import ./line_kind { kind_of }
 import ./mode { Mode, strict }
 import ./model
 import ./rules { Design }
@@ -91,41 +95,51 @@ fn CaptureChecker.take_line(edit self, line: [u8]) {
   claim @texts == old @texts + [line]
   claim @design() == (old self).design() and @latency() == (old self).latency()
 
-  spec before = @texts
-  @texts = proof_only(@texts + [line])
   proof {
-    if @first_problem is some(answer)
-        and not has_bad_header(before)
-        and header_at(before) is some(at) {
-      next = line_of(@texts.size, cells_of(before[at]), line)
-      judge.stays_final(
-        answer,
-        @judge.design(),
-        @judge.latency(),
-        event_lines(before),
-        @judge.events(),
-        next,
-      )
-    }
+    stays_settled(self, line)
+    event_lines_grow(@texts, line)
   }
 
+  @texts = proof_only(@texts + [line])
   if @first_problem is not none { return }
   @line_count = @line_count.checked_add(1) else out_of_lines()
-  if line.all(byte => byte == ' ') { return }
-  if line.starts_with("#") and not (@layout is some(layout) and layout.could_be_event(line)) {
-    return
-  }
-
-  {
-    layout = @layout else {
-      @layout = Layout.parse(line)
-      return
+  match kind_of(line, @layout) {
+    :skipped => {}
+    :comment_or_event => @first_problem = @judge.answer_at_bad_line(@line_count, :comment_or_event)
+    :content => @first_problem = match @layout {
+      none => take_header(edit @layout, @line_count, line)
+      some(layout) => take_event(edit @judge, layout, @line_count, line)
     }
-
-    @first_problem = @judge.add(Cells.parse(layout, @line_count, line))
-  } catch problem {
-    @first_problem = @judge.answer_at_bad_line(@line_count, problem)
   }
+}
+
+// Sets the layout, or else returns the answer for a bad header.
+fn take_header(edit layout: Layout?, number: Int, line: [u8]) -> Answer? {
+  // This runs once. Inlined, its table of names would be set up in every call of add_line.
+  hint.no_inline()
+
+  layout = Layout.parse(line) catch problem { return :unreadable(number, problem) }
+  none
+}
+
+// Gives the judge an event line, and returns the answer if that settles it.
+fn take_event(edit judge: Judge, layout: Layout, number: Int, line: [u8]) -> Answer? {
+  spec lines = old judge.lines + [line_of(number, layout.names, line)]
+
+  proved require judge.is_unsettled(), not is_skipped(line)
+
+  claim judge.design() == (old judge).design() and judge.latency() == (old judge).latency()
+  claim if result is some(answer) {
+    is_final(answer, judge.design(), judge.latency(), lines, judge.events())
+  } else {
+    judge.is_unsettled() and judge.lines == lines
+  }
+
+  cells = Cells.parse(layout, number, line) catch problem {
+    return judge.answer_at_bad_line(number, problem)
+  }
+
+  judge.add(cells)
 }
 
 pub fn out_of_lines() -> never { panic("a capture can't have more than 2^63 - 1 lines") }

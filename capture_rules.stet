@@ -302,7 +302,7 @@ pub spec fn is_skipped_under(names: [[u8]], text: [u8]) -> Bool {
   is_skipped(text) and not (text.starts_with("#") and could_be_event(names, text))
 }
 
-pub spec fn could_be_event(names: [[u8]], text: [u8]) -> Bool {
+spec fn could_be_event(names: [[u8]], text: [u8]) -> Bool {
   names.size > 0 and names[0].starts_with("_") and cells_of(text).size == names.size
 }
 

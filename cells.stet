@@ -1,11 +1,11 @@
 // Splits an event line into its cells, and reads what one cell holds.
 
 import ./answer { Problem }
-import ./capture_rules { Context, Line, cell_for, cell_in, cycle_of, is_line_problem, line_of }
+import ./capture_rules { Context, Line, cell_for, cell_in, cells_of, cycle_of, is_line_problem }
 import ./columns { Column, Layout, split_cells }
 import ./hex { Hex }
 
-// An event line that has the right number of cells and a good cycle, and can't be a comment.
+// An event line that has the right number of cells and a good cycle.
 pub type Cells {
   layout: read Layout,
   all: List<[u8]>,
@@ -16,7 +16,12 @@ pub type Cells {
   claim cycle_of(@source()) is some(cycle) and cycle == @cycle
 
 pub fn Cells.parse(layout: Layout, line: Int, text: [u8]) -> Cells fails Problem {
-  spec source = line_of(line, layout.names, text)
+  spec source = Line {
+    number: line,
+    names: layout.names,
+    cells: cells_of(text),
+    could_be_comment: false,
+  }
 
   claim if succeeds { result.source() == source }
   claim if fails problem {
@@ -25,7 +30,6 @@ pub fn Cells.parse(layout: Layout, line: Int, text: [u8]) -> Cells fails Problem
 
   all = split_cells(text)
   if all.size != layout.width { fail :wrong_cell_count(layout.width, all.size) }
-  if text.starts_with("#") { fail :comment_or_event }
   cycle = parse_decimal(:cycle, all[layout.position(:cycle) else never])
   Cells { layout, all, line, cycle }
 }

@@ -1,9 +1,7 @@
 // The columns of a capture, and the line that names them.
 
 import ./answer { Problem }
-import ./capture_rules {
-  cells_of, could_be_event, has_good_names, is_good_header, is_header_problem,
-}
+import ./capture_rules { cells_of, has_good_names, is_good_header, is_header_problem }
 
 // Of several missing columns or bad cells, the first in this order is reported.
 pub table Column | is_required: Bool {
@@ -26,7 +24,7 @@ const column_count = Column.all.size
 pub type Layout {
   pub readonly width: Size,
   positions: [Size?; column_count],
-  is_first_ignored: Bool,
+  pub readonly is_first_ignored: Bool,
   // The header's cells. Only proofs have this.
   pub readonly names: ProofOnly<List<List<u8>>>,
 }
@@ -62,13 +60,6 @@ pub fn Layout.parse(header: [u8]) -> Layout fails Problem {
 }
 
 pub fn Layout.position(self, column: Column) -> Size? { @positions[Int(column)] }
-
-// Whether a line that begins with `#` could be an event, whose first cell may hold anything.
-pub fn Layout.could_be_event(self, line: [u8]) -> Bool {
-  claim result == could_be_event(@names, line)
-
-  @is_first_ignored and line.split(',').count() == @width
-}
 
 pub fn split_cells(line: [u8]) -> List<[u8]> {
   claim result == cells_of(line)
