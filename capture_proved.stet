@@ -5,6 +5,7 @@ must be proved
 
 part proofs/capture_proved
 
+import ./captures/capture { design_of, events_of, latency_of }
 import ./capture_rules {
   Context, Line, answers_lines, are_all_resets, cell_in, cells_of, context_at, cycle_of,
   event_lines, has_bad_header, has_popped_in, header_at, is_good_header, is_line_problem, is_one,
@@ -14,7 +15,7 @@ import ./fifoscore {
   Answer, CaptureChecker, Event, Hex, Latency, Mismatch, Mode, Problem, Summary, Verdict,
   check_capture, replay,
 }
-import ./hex { is_hex }
+import ./captures/hex { is_hex }
 import ./rules {
   Design, drop_count, is_correct, is_first_mismatch, is_right_verdict, may_follow, pop_count,
   pushed, repeat_count, summarizes, underflow_count,
@@ -259,7 +260,7 @@ pub fn lines_agree_with_whole(capacity: Size, text: [u8], mode: Mode, latency: L
   prove every seen: ProofOnly<List<Event<Hex>>> {
     if is_right_answer(whole, design, latency, lines, seen) { by_lines == whole }
   } by {
-    one_answer_for_text(by_lines, whole, design, latency, lines, checker.events(), seen)
+    one_answer_for_text(by_lines, whole, design, latency, lines, events_of(checker), seen)
   }
 
   by_lines == whole
@@ -273,7 +274,7 @@ pub fn check_by_default(capacity: Size, text: [u8]) -> (Answer, CaptureChecker) 
     is_right_answer(result.0, design, 0, text.line_list(), events)
   }
 
-  claim result.1.design() == design and result.1.latency() == 0
+  claim design_of(result.1) == design and latency_of(result.1) == 0
 
   (check_capture(capacity, text), CaptureChecker.new(capacity))
 }

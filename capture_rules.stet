@@ -2,11 +2,11 @@
 // claims are written in these terms, which are never compiled. They share only the columns' names
 // and order with the code that reads a capture.
 
-import ./answer { Answer, Problem }
-import ./columns { Column }
-import ./hex { Hex, is_hex }
+import ./captures/answer { Answer, Problem }
+import ./captures/columns { Column }
+import ./captures/hex { Hex, is_hex }
 import ./rules { Design, is_correct, is_first_mismatch, summarizes }
-import ./trace { Event }
+import ./traces/trace { Event }
 
 pub spec fn cells_of(line: [u8]) -> [[u8]] {
   opaque

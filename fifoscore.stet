@@ -5,18 +5,18 @@ pub module
 must be proved
 must only panic explicitly
 
-import ./answer
-import ./backlog
-import ./capture
+import ./captures/answer
+import ./captures/backlog
+import ./captures/capture
 import ./capture_rules { is_right_answer }
-import ./columns
-import ./hex
+import ./captures/columns
+import ./captures/hex
 import ./mode
-import ./model
+import ./traces/model
 import ./rules { is_correct, is_right_verdict }
-import ./scoreboard
-import ./trace
-import ./verdict
+import ./traces/scoreboard
+import ./traces/trace
+import ./traces/verdict
 
 pub type Event<T> = trace.Event<T>
 pub type Push<T> = trace.Push<T>

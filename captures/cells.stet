@@ -1,7 +1,7 @@
 // Splits an event line into its cells, and reads what one cell holds.
 
 import ./answer { Problem }
-import ./capture_rules { Context, Line, cell_for, cell_in, cells_of, cycle_of, is_line_problem }
+import ../capture_rules { Context, Line, cell_for, cell_in, cells_of, cycle_of, is_line_problem }
 import ./columns { Column, Layout, split_cells }
 import ./hex { Hex }
 

@@ -1,6 +1,6 @@
 // How the terms of rules.stet carry over from a trace to that trace with one more event.
 
-import ./rules { Design, is_correct, is_peak_cycle, leaves, may_follow, occupancy, peaks_at }
+import ../rules { Design, is_correct, is_peak_cycle, leaves, may_follow, occupancy, peaks_at }
 import ./trace { Event }
 import ./verdict { Summary }
 

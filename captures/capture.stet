@@ -5,7 +5,7 @@ part proofs/capture
 import hint
 import ./answer { Answer }
 import ./backlog { Latency }
-import ./capture_rules {
+import ../capture_rules {
   answers_bad_header, cells_of, event_lines, has_bad_header, header_at, is_right_answer, is_skipped,
   is_skipped_under, line_of,
 }
@@ -14,10 +14,10 @@ import ./columns { Layout }
 import ./hex { Hex }
 import ./judge { Judge, is_final }
 import ./line_kind { kind_of }
-import ./mode { Mode, strict }
-import ./model
-import ./rules { Design }
-import ./trace { Event }
+import ../mode { Mode, strict }
+import ../traces/model
+import ../rules { Design }
+import ../traces/trace { Event }
 
 // Checks a capture that's too long to keep in memory.
 pub type CaptureChecker {
@@ -46,12 +46,17 @@ pub type CaptureChecker {
     @design() == (old self).design() and @latency() == (old self).latency()
   }
 
-internal spec fn CaptureChecker.design(self) -> Design { @judge.design() }
+spec fn CaptureChecker.design(self) -> Design { @judge.design() }
 
-internal spec fn CaptureChecker.latency(self) -> Int { @judge.latency() }
+spec fn CaptureChecker.latency(self) -> Int { @judge.latency() }
 
 // The events that have been replayed.
-internal spec fn CaptureChecker.events(self) -> [Event<Hex>] { @judge.events() }
+spec fn CaptureChecker.events(self) -> [Event<Hex>] { @judge.events() }
+
+// The same three for proofs in other folders. Public methods would be public to importers too.
+pub spec fn design_of(checker: CaptureChecker) -> Design { checker.design() }
+pub spec fn latency_of(checker: CaptureChecker) -> Int { checker.latency() }
+pub spec fn events_of(checker: CaptureChecker) -> [Event<Hex>] { checker.events() }
 
 pub fn CaptureChecker.new(
   capacity: Size,

@@ -2,9 +2,9 @@
 
 import ./faults { find_fault }
 import ./lemmas
-import ./mode { Mode, strict }
+import ../mode { Mode, strict }
 import ./model { Model }
-import ./rules {
+import ../rules {
   Design, is_correct, is_first_fault, is_first_mismatch, is_right_verdict, leaves, may_follow,
   summarizes,
 }
@@ -142,4 +142,7 @@ fn advance<T: Key + Copy + Owned>(
 }
 
 // What the scoreboard judges its events against.
-internal spec fn Scoreboard.design(self) -> Design { @mode.design(@queue.capacity) }
+spec fn Scoreboard.design(self) -> Design { @mode.design(@queue.capacity) }
+
+// The same for proofs in other folders. A public method would be public to importers too.
+pub spec fn design_of<T: Key + Copy + Owned>(board: Scoreboard<T>) -> Design { board.design() }

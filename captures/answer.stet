@@ -2,7 +2,7 @@
 
 import ./columns { Column }
 import ./hex { Hex }
-import ./verdict { Mismatch, Summary, Verdict, as_item }
+import ../traces/verdict { Mismatch, Summary, Verdict, as_item }
 
 // The numbers are those of lines, from 1. A capture with no events, or only resets, has no line to
 // name.
