@@ -24,7 +24,7 @@ fn main() -> u8 {
 
 | Call | What it does |
 |-|-|
-| `replay(capacity, events)` | Returns `:passed(summary)` or `:failed(mismatch)`. verdict.stet describes their fields. |
+| `replay(capacity, events)` | Returns `:passed(summary)` or `:failed(mismatch)`. traces/verdict.stet describes their fields. |
 | `Scoreboard<T>.new(capacity)`, `observe(event)`, `verdict()` | The same, one event at a time. It keeps the queue's contents, and not the trace. |
 | `Model<T>.new(capacity)`, `drive(push: value, pop: true)` | Runs a correct queue for one cycle, and returns the event. It holds back a pop while it's empty. |
 | `check_capture(capacity, text)` | Checks the text that a testbench printed (see Captures). |
@@ -162,13 +162,13 @@ Each function is the only way to get its opt-out, and neither gives the other. A
 - Without consent to repeated cycles, no trace passes in which two events have the same cycle number. Nor does one in which a pop returns a value as good though the queue was empty before that cycle, or a push is accepted though it was full.
 - `tolerate_underflow()` and `allow_cycle_repeats()` each give their own opt-out and not the other, and `plus` gives just those of its two modes. `replay` and `Scoreboard.new` have neither if they're given no mode.
 - A trace that passes with no underflows and no cycle repeats would pass in strict mode too.
-- A replay passes exactly when every event's cycle, flags, pop and push are right, as rules.stet defines that without the model.
+- A replay passes exactly when every event's cycle, flags, pop and push are right, as promises/trace_rules.stet defines that without the model.
 - A mismatch is the first wrong event, with its cycle and the values that were then waiting. It names a fault that the event really has, with the value that the trace showed. If there are several, it's the first in the order that NOTES.md gives.
 - A summary's peak, the cycle that first reached it, and its counts of events, remaining values, dropped values, underflows and cycle repeats are exact.
 - The three rules just above also hold for a `Scoreboard`'s verdict on the events so far, whenever it's asked. No call changes its capacity or its mode, or takes back a mismatch.
 - `replay`, `observe` and `drive` don't panic, except to report too many events (below).
 
-**Captures.** These are proved for every capture's text, and every capacity, mode and latency. capture_rules.stet defines what a text means.
+**Captures.** These are proved for every capture's text, and every capacity, mode and latency. promises/capture_rules.stet defines what a text means.
 - A capture passes only if it has an event that isn't a reset, and every event line was understood.
 - In a pass, no line after the header was skipped that has a cell for each column, unless a cell that begins with `#` is in a column that isn't ignored.
 - In a pass, every good pop's value was read as hex, from the first line, counting its own, whose cycle is the pop's plus the latency. It's the oldest value that was waiting at that pop, of those pushed since the last reset. No two pops had their values from the same line.

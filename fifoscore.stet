@@ -1,4 +1,11 @@
 // Replays the push and pop trace of a bounded queue against a plain model of it.
+//
+// This file has every name that an importer can use, and mode.stet has the opt-outs' type.
+// - traces/ checks a list of events. Start at scoreboard.stet.
+// - captures/ reads a simulator's text as events, and checks those. Start at capture.stet.
+// - promises/ is only for proofs. It defines the right answers, and says what follows from them.
+//
+// A module's lemmas are in the file of the same name in the proofs/ folder beside it.
 
 pub module
 
@@ -8,12 +15,12 @@ must only panic explicitly
 import ./captures/answer
 import ./captures/backlog
 import ./captures/capture
-import ./capture_rules { is_right_answer }
 import ./captures/columns
 import ./captures/hex
 import ./mode
+import ./promises/capture_rules { is_right_answer }
+import ./promises/trace_rules { is_correct, is_right_verdict }
 import ./traces/model
-import ./rules { is_correct, is_right_verdict }
 import ./traces/scoreboard
 import ./traces/trace
 import ./traces/verdict

@@ -1,6 +1,6 @@
 // The opt-outs that a check of a trace or a capture may have.
 
-import ./rules { Design }
+import ./promises/trace_rules { Design }
 
 // Importers can't build one, or reach the constants below. So each opt-out has one marked function
 // in fifoscore.stet as its only source, and to forbid that function is to forbid the opt-out.

@@ -1,8 +1,8 @@
 // What the check of a capture reports.
 
+import ../traces/verdict { Mismatch, Summary, Verdict, as_item }
 import ./columns { Column }
 import ./hex { Hex }
-import ../traces/verdict { Mismatch, Summary, Verdict, as_item }
 
 // The numbers are those of lines, from 1. A capture with no events, or only resets, has no line to
 // name.

@@ -1,6 +1,6 @@
 // Holds each pop until a later line gives its value, and holds the rows behind it in their order.
 
-import ../capture_rules { Context, Line, cell_in, cycle_of, ends_wait }
+import ../promises/capture_rules { Context, Line, cell_in, cycle_of, ends_wait }
 import ./cells { Cells }
 import ./row { Row }
 

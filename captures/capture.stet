@@ -1,23 +1,26 @@
 // Checks the text of a capture, a line at a time.
+//
+// line_kind.stet says which lines to skip, and columns.stet reads the header. cells.stet splits
+// each line after that, and judge.stet takes it from there.
 
 part proofs/capture
 
 import hint
-import ./answer { Answer }
-import ./backlog { Latency }
-import ../capture_rules {
+import ../mode { Mode, strict }
+import ../promises/capture_rules {
   answers_bad_header, cells_of, event_lines, has_bad_header, header_at, is_right_answer, is_skipped,
   is_skipped_under, line_of,
 }
+import ../promises/trace_rules { Design }
+import ../traces/model
+import ../traces/trace { Event }
+import ./answer { Answer }
+import ./backlog { Latency }
 import ./cells { Cells }
 import ./columns { Layout }
 import ./hex { Hex }
 import ./judge { Judge, is_final }
 import ./line_kind { kind_of }
-import ../mode { Mode, strict }
-import ../traces/model
-import ../rules { Design }
-import ../traces/trace { Event }
 
 // Checks a capture that's too long to keep in memory.
 pub type CaptureChecker {

@@ -1,7 +1,9 @@
 // Splits an event line into its cells, and reads what one cell holds.
 
+import ../promises/capture_rules {
+  Context, Line, cell_for, cell_in, cells_of, cycle_of, is_line_problem,
+}
 import ./answer { Problem }
-import ../capture_rules { Context, Line, cell_for, cell_in, cells_of, cycle_of, is_line_problem }
 import ./columns { Column, Layout, split_cells }
 import ./hex { Hex }
 

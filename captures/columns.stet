@@ -1,7 +1,7 @@
 // The columns of a capture, and the line that names them.
 
+import ../promises/capture_rules { cells_of, has_good_names, is_good_header, is_header_problem }
 import ./answer { Problem }
-import ../capture_rules { cells_of, has_good_names, is_good_header, is_header_problem }
 
 // Of several missing columns or bad cells, the first in this order is reported.
 pub table Column | is_required: Bool {

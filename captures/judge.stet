@@ -2,20 +2,20 @@
 
 part proofs/judge
 
-import ./answer { Answer, Problem }
-import ./backlog { Backlog, Latency, is_in_order, was_offered }
-import ../capture_rules {
+import ../mode { Mode }
+import ../promises/capture_rules {
   Context, Line, answers_lines, context_at, cycle_of, ends_wait, has_popped_in, is_line_problem,
   is_value_taken, needs_value, reads_as, repeats_cycle,
 }
+import ../promises/trace_rules { Design, is_correct }
+import ../traces/scoreboard { Scoreboard, cycle_fault }
+import ../traces/trace { Event }
+import ./answer { Answer, Problem }
+import ./backlog { Backlog, Latency, is_in_order, was_offered }
 import ./cells { Cells }
 import ./current_cycle { CurrentCycle }
 import ./hex { Hex }
-import ../mode { Mode }
 import ./row { Row }
-import ../rules { Design, is_correct }
-import ../traces/scoreboard { Scoreboard, cycle_fault }
-import ../traces/trace { Event }
 
 // A line is read in its cycle, waits in the backlog, and then goes to the scoreboard.
 pub type Judge {

@@ -1,5 +1,5 @@
-import ./columns { Layout }
 import ../mode { strict }
+import ./columns { Layout }
 
 test "no line is kept after one whose cycle will be refused, while a pop waits" {
   layout = Layout.parse("cycle,push,push_data,pop,pop_data")

@@ -1,6 +1,6 @@
 // Says what a capture's line is for. The whole rule for blank lines and `#` is here.
 
-import ../capture_rules { is_skipped, is_skipped_under }
+import ../promises/capture_rules { is_skipped, is_skipped_under }
 import ./columns { Layout }
 
 pub type LineKind = skipped | comment_or_event | content

@@ -1,12 +1,12 @@
 // Reads the cells of one line as an event.
 
-import ./answer { Problem }
-import ../capture_rules {
+import ../promises/capture_rules {
   Context, Line, cycle_of, is_line_problem, is_understood, needs_value, shows, spells,
 }
+import ../traces/trace { Event }
+import ./answer { Problem }
 import ./cells { Cells, parse_bit, parse_decimal, parse_hex }
 import ./hex { Hex, is_hex }
-import ../traces/trace { Event }
 
 // A flagged underflow's `pop_data` is never read, and no verdict depends on it. Its event has to
 // hold some value, so it holds this one.

@@ -1,5 +1,5 @@
-// Compares whole verdicts with a plain version. It's written apart from rules.stet, so it can catch
-// a slip that the code and its claims share.
+// Compares whole verdicts with a plain version. It's written apart from trace_rules.stet, so it can
+// catch a slip that the code and its claims share.
 
 import fifoscore {
   Event, Fault, Mismatch, Mode, Model, Scoreboard, Summary, Verdict, allow_cycle_repeats, replay,

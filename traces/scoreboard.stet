@@ -1,13 +1,14 @@
 // Replays a trace against the model, an event at a time.
 
-import ./faults { find_fault }
-import ./lemmas
+part proofs/scoreboard
+
 import ../mode { Mode, strict }
-import ./model { Model }
-import ../rules {
-  Design, is_correct, is_first_fault, is_first_mismatch, is_right_verdict, leaves, may_follow,
-  summarizes,
+import ../promises/trace_rules {
+  Design, is_correct, is_first_fault, is_first_mismatch, is_peak_cycle, is_right_verdict, leaves,
+  may_follow, occupancy, peaks_at, summarizes,
 }
+import ./faults { find_fault }
+import ./model { Model }
 import ./trace { Event }
 import ./verdict { Fault, Mismatch, Summary, Verdict }
 
@@ -67,9 +68,9 @@ pub fn Scoreboard.observe(edit self, event: Event<T>) {
 
       // The type's claim can be proved without these, but only by a long search.
       proof {
-        lemmas.stays_correct(@design(), @observed, event)
-        lemmas.contents_follow(@design(), @observed, event, held, @queue.contents())
-        lemmas.peak_follows(@observed, event, so_far, @summary)
+        stays_correct(@design(), @observed, event)
+        contents_follow(@design(), @observed, event, held, @queue.contents())
+        peak_follows(@observed, event, so_far, @summary)
       }
     }
   }

@@ -2,8 +2,8 @@
 // written in these terms, which are never compiled. They speak only of the trace and not of the
 // model, so that a slip in one can't hide in the other.
 
-import ./traces/trace { Event }
-import ./traces/verdict { Fault, Mismatch, Summary, Verdict }
+import ../traces/trace { Event }
+import ../traces/verdict { Fault, Mismatch, Summary, Verdict }
 
 // The queue that a trace is judged against.
 pub spec data Design { capacity: Int, may_underflow: Bool, may_repeat_cycle: Bool }

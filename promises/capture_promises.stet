@@ -1,22 +1,22 @@
-// The promises about captures, each stated of the real functions. Like proved.stet, this file is
-// only here for its proofs.
+// The promises about captures, each stated of the real functions. Like trace_promises.stet, this
+// file is only here for its proofs.
 
 must be proved
 
-part proofs/capture_proved
+part proofs/capture_promises
 
-import ./captures/capture { design_of, events_of, latency_of }
+import ../captures/capture { design_of, events_of, latency_of }
+import ../captures/hex { is_hex }
+import ../fifoscore {
+  Answer, CaptureChecker, Event, Hex, Latency, Mismatch, Mode, Problem, Summary, Verdict,
+  check_capture, replay,
+}
 import ./capture_rules {
   Context, Line, answers_lines, are_all_resets, cell_in, cells_of, context_at, cycle_of,
   event_lines, has_bad_header, has_popped_in, header_at, is_good_header, is_line_problem, is_one,
   is_skipped_under, is_right_answer, is_understood, reads_as, shows, spells,
 }
-import ./fifoscore {
-  Answer, CaptureChecker, Event, Hex, Latency, Mismatch, Mode, Problem, Summary, Verdict,
-  check_capture, replay,
-}
-import ./captures/hex { is_hex }
-import ./rules {
+import ./trace_rules {
   Design, drop_count, is_correct, is_first_mismatch, is_right_verdict, may_follow, pop_count,
   pushed, repeat_count, summarizes, underflow_count,
 }

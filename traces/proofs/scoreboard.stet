@@ -1,16 +1,14 @@
-// How the terms of rules.stet carry over from a trace to that trace with one more event.
+// How the terms of trace_rules.stet carry over from a trace to that trace with one more event.
 
-import ../rules { Design, is_correct, is_peak_cycle, leaves, may_follow, occupancy, peaks_at }
-import ./trace { Event }
-import ./verdict { Summary }
+part of scoreboard
 
-pub proof fn stays_correct<T: Copy>(design: Design, before: [Event<T>], event: Event<T>) {
+proof fn stays_correct<T: Copy>(design: Design, before: [Event<T>], event: Event<T>) {
   require is_correct(design, before), may_follow(design, before, event)
 
   claim is_correct(design, before + [event])
 }
 
-pub proof fn contents_follow<T: Copy>(
+proof fn contents_follow<T: Copy>(
   design: Design,
   before: [Event<T>],
   event: Event<T>,
@@ -29,7 +27,7 @@ pub proof fn contents_follow<T: Copy>(
   claim leaves(before + [event], next)
 }
 
-pub proof fn peak_follows<T: Copy>(
+proof fn peak_follows<T: Copy>(
   before: [Event<T>],
   event: Event<T>,
   so_far: Summary,

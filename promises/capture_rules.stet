@@ -1,12 +1,12 @@
-// What a capture's text means, and what an answer has to say about one. As with rules.stet, the
-// claims are written in these terms, which are never compiled. They share only the columns' names
-// and order with the code that reads a capture.
+// What a capture's text means, and what an answer has to say about one. As with trace_rules.stet,
+// the claims are written in these terms, which are never compiled. They share only the columns'
+// names and order with the code that reads a capture.
 
-import ./captures/answer { Answer, Problem }
-import ./captures/columns { Column }
-import ./captures/hex { Hex, is_hex }
-import ./rules { Design, is_correct, is_first_mismatch, summarizes }
-import ./traces/trace { Event }
+import ../captures/answer { Answer, Problem }
+import ../captures/columns { Column }
+import ../captures/hex { Hex, is_hex }
+import ../traces/trace { Event }
+import ./trace_rules { Design, is_correct, is_first_mismatch, summarizes }
 
 pub spec fn cells_of(line: [u8]) -> [[u8]] {
   opaque

@@ -1,6 +1,6 @@
 // Lemmas for the promises about captures. Most show that the rules allow a capture just one answer.
 
-part of capture_proved
+part of capture_promises
 
 // Whether two traces start with this many events that differ at most in their stale values.
 spec fn start_alike(a: [Event<Hex>], b: [Event<Hex>], count: Int) -> Bool {
