@@ -24,6 +24,8 @@ fn checked(capture: Str, capacity: Size = 2, mode: Mode = strict, latency: Size 
   "{answer}"
 }
 
+// --- Answers ---
+
 test "a capture passes with comments, spaces, other columns and junk in cells that aren't read" {
   capture = "# run 7 / _time, pop, pop_data, cycle, push, push_data, refused, full / 5ns,0,xx,  10,1,0A,0,0 / 6ns,0,xx,  11,1,ff,0,0 / 7ns,0,zz,  12,1,03,1,1 / 8ns,1,a,  15,0,xx,x,1"
   expect checked(capture) == "passed: 4 events, peak occupancy 2 at cycle 11, 1 left in the queue"
@@ -54,63 +56,10 @@ test "a capture with no events doesn't pass" {
     == "UNREADABLE: the capture has no events"
 }
 
-test "an underflow's value isn't read, and it passes only if it's tolerated" {
-  capture = "H,underflow / 1,0,xx,1,xx,1"
-  latency = each(0, 1)
-  expect checked(capture, latency: latency)
-    == "FAILED: line 2, cycle 1 (event 0): an empty queue was popped; the model held []"
-  expect checked(capture, mode: tolerate_underflow(), latency: latency)
-    == "passed: 1 event, peak occupancy 0, 0 left in the queue, 1 underflow tolerated"
-}
-
 test "a line is read before it's checked, and the first problem stays the answer" {
   expect checked("H,count / 1,0,x,1,07,x / 2,0,x,1,07,0") == `UNREADABLE: line 2: count is "x"`
   expect checked("H / 1,0,x,1,07 / 2,x,x,x,x")
     == "FAILED: line 2, cycle 1 (event 0): an empty queue returned 0x7 with no underflow flag; the model held []"
-}
-
-test "skipped lines are numbered, and a comment has to begin its line" {
-  expect checked("    / # a, b /  / H /    /  # c")
-    == "UNREADABLE: line 6: expected 5 cells, found 1"
-}
-
-const comment_or_event = "this line could be a comment or an event"
-
-test "a line that could be a comment, or an event whose note begins with #, is unreadable" {
-  header = each("_note,H", " _ ,H")
-  line = each("#2 retry,2,0,x,1,8", "#,,,,,", "# a, b, c, d, e, f")
-  expect checked("{header} / ok,1,1,7,0,x / {line} / ok,3,0,x,1,7")
-    == "UNREADABLE: line 3: {comment_or_event}"
-}
-
-test "a pop that's still waiting at such a line has its value missing" {
-  expect checked("_note,H / ok,1,1,7,0,x / ok,2,0,x,1,x / #3,3,0,x,0,7 / ok,3,0,x,0,7", latency: 1)
-    == "UNREADABLE: line 3: the pop's value is missing"
-}
-
-test "any other line that begins with # is skipped" {
-  capture = each(
-    "_note,H / ok,1,1,7,0,x / # phase 2, drain / ok,3,0,x,1,7",
-    "_note,H / ok,1,1,7,0,x / #2,2,0,x,1,8,9 / ok,3,0,x,1,7",
-    "#0,0,0,x,1,8 / _note,H / ok,1,1,7,0,x / ok,3,0,x,1,7",
-    "H,_note / 1,1,7,0,x,ok / #2,0,x,1,8,ok / 3,0,x,1,7,ok",
-  )
-  expect checked(capture) == "passed: 2 events, peak occupancy 1 at cycle 1, 0 left in the queue"
-}
-
-test "a note may have a # after a space" {
-  expect checked("_note,H /  #1,1,1,7,0,x")
-    == "passed: 1 event, peak occupancy 1 at cycle 1, 1 left in the queue"
-}
-
-test "a CR ends a line only before an LF" {
-  expect "{check_capture(2, "{usual_header}\n1,1,7,0,x\n2,0,x,1,7{each("\r", "\r\r\n")}")}"
-    == `UNREADABLE: line 3: pop_data is "7\x0d"`
-}
-
-test "bytes that aren't text may be in a comment, or a cell that isn't read" {
-  junk: List<u8> = [0xff, 0]
-  expect check_capture(2, concat(["#", junk, "\n{usual_header}\n1,1,7,0,", junk])) is :passed(_)
 }
 
 test "a program can tell the answers apart, and take their lines" {
@@ -126,6 +75,104 @@ test "a program can tell the answers apart, and take their lines" {
   expect unreadable == :unreadable(2, :bad_cell(:push, "x")) and unreadable.line() == 2
   expect check_capture(2, "").line() is none
 }
+
+test "a very wide value or cell is printed in full" {
+  wide = "f0".repeat(5000)
+  expect checked("H / 1,1,{wide}1,0,x / 2,0,x,1,0{wide}2")
+    == "FAILED: line 3, cycle 2 (event 1): a pop returned 0x{wide}2, which isn't the oldest value; the model held [0x{wide}1]"
+  expect checked("H / 1,1,{wide}x,0,x") == "UNREADABLE: line 2: push_data is \"{wide}x\""
+}
+
+test "no cell or name can break or overwrite an answer's line" (junk: List<u8>) {
+  before = each("", "{usual_header}\n1,0,x,1,")
+  expect "{check_capture(2, concat([before, junk]))}".bytes.all(byte => byte >= ' ')
+}
+
+// --- Pushes and pops ---
+
+test "a refused push passes only if the queue is full, as one with no capacity always is" {
+  expect checked("H,refused,empty,full / 1,1,0A,0,x,1,1,1", capacity: 0)
+    == "passed: 1 event, peak occupancy 0, 0 left in the queue"
+  expect checked("H,refused,empty,full / 1,1,0A,0,x,1,1,0", capacity: 1)
+    == "FAILED: line 2, cycle 1 (event 0): a queue with room refused 0xa; the model held []"
+}
+
+test "an underflow's value isn't read, and it passes only if it's tolerated" {
+  capture = "H,underflow / 1,0,xx,1,xx,1"
+  latency = each(0, 1)
+  expect checked(capture, latency: latency)
+    == "FAILED: line 2, cycle 1 (event 0): an empty queue was popped; the model held []"
+  expect checked(capture, mode: tolerate_underflow(), latency: latency)
+    == "passed: 1 event, peak occupancy 0, 0 left in the queue, 1 underflow tolerated"
+}
+
+// --- Lines, and their endings ---
+
+test "a CR ends a line only before an LF" {
+  expect "{check_capture(2, "{usual_header}\n1,1,7,0,x\n2,0,x,1,7{each("\r", "\r\r\n")}")}"
+    == `UNREADABLE: line 3: pop_data is "7\x0d"`
+}
+
+test "a line that's one tab isn't blank" {
+  expect checked("H / 1,1,7,0,x / \t") == "UNREADABLE: line 3: expected 5 cells, found 1"
+}
+
+test "bytes that aren't text may be in a comment, or a cell that isn't read" {
+  junk: List<u8> = [0xff, 0]
+  expect check_capture(2, concat(["#", junk, "\n{usual_header}\n1,1,7,0,", junk])) is :passed(_)
+}
+
+test "a checker takes several lines at once, and an empty text is a blank line" {
+  var checker = CaptureChecker.new(2)
+  checker.add_line("{usual_header}\r\n1,1,7,0,x\n")
+  checker.add_line("")
+  checker.add_line("# drain\n2,0,x,1,8")
+  expect "{checker.answer()}"
+    == "FAILED: line 5, cycle 2 (event 1): a pop returned 0x8, which isn't the oldest value; the model held [0x7]"
+}
+
+// --- Comments ---
+
+test "skipped lines are numbered, and a comment has to begin its line" {
+  expect checked("    / # a, b /  / H /    /  # c")
+    == "UNREADABLE: line 6: expected 5 cells, found 1"
+}
+
+const comment_or_event = "this line could be a comment or an event"
+
+test "a line that could be a comment, or an event whose note begins with #, is unreadable" {
+  header = each("_note,H", " _ ,H")
+  line = each("#2 retry,2,0,x,1,8", "#,,,,,", "# a, b, c, d, e, f")
+  expect checked("{header} / ok,1,1,7,0,x / {line} / ok,3,0,x,1,7")
+    == "UNREADABLE: line 3: {comment_or_event}"
+}
+
+test "a pop that's still waiting at a line that could be a comment or an event has its value missing" {
+  expect checked("_note,H / ok,1,1,7,0,x / ok,2,0,x,1,x / #3,3,0,x,0,7 / ok,3,0,x,0,7", latency: 1)
+    == "UNREADABLE: line 3: the pop's value is missing"
+}
+
+test "a line that begins with # is skipped if it couldn't be an event" {
+  capture = each(
+    "_note,H / ok,1,1,7,0,x / # phase 2, drain / ok,3,0,x,1,7",
+    "_note,H / ok,1,1,7,0,x / #2,2,0,x,1,8,9 / ok,3,0,x,1,7",
+    "#0,0,0,x,1,8 / _note,H / ok,1,1,7,0,x / ok,3,0,x,1,7",
+    "H,_note / 1,1,7,0,x,ok / #2,0,x,1,8,ok / 3,0,x,1,7,ok",
+  )
+  expect checked(capture) == "passed: 2 events, peak occupancy 1 at cycle 1, 0 left in the queue"
+}
+
+test "a # begins a comment if the first column isn't ignored, even where its cell isn't read" {
+  expect checked("pop_data,cycle,push,push_data,pop / x,1,1,7,0 / #,2,1,8,0")
+    == "passed: 1 event, peak occupancy 1 at cycle 1, 1 left in the queue"
+}
+
+test "a note may have a # after a space" {
+  expect checked("_note,H /  #1,1,1,7,0,x")
+    == "passed: 1 event, peak occupancy 1 at cycle 1, 1 left in the queue"
+}
+
+// --- Read latency ---
 
 const late_values = "H / 1,1,07,0,xx / 2,1,08,1,00 / 3,0,xx,1,07"
 
@@ -143,6 +190,20 @@ test "a value that's missing so far can still come" {
   checker.add_line("4,0,xx,0,08")
   expect "{checker.answer()}"
     == "passed: 4 events, peak occupancy 1 at cycle 1, 0 left in the queue"
+}
+
+test "a checker that's copied while a pop waits shares nothing with its copy" {
+  var original = CaptureChecker.new(2, latency: 1)
+  original.add_line("{usual_header}\n1,1,7,0,x\n2,0,x,1,x")
+  var duplicate = copy original
+  original.add_line("3,0,x,0,7")
+  expect "{duplicate.answer()}" == "UNREADABLE: line 3: the pop's value is missing"
+
+  duplicate.add_line("3,0,x,0,8")
+  expect "{original.answer()}"
+    == "passed: 3 events, peak occupancy 1 at cycle 1, 0 left in the queue"
+  expect "{duplicate.answer()}"
+    == "FAILED: line 3, cycle 2 (event 1): a pop returned 0x8, which isn't the oldest value; the model held [0x7]"
 }
 
 test "a value is missing if the capture ends, passes its cycle or breaks first" {
@@ -189,44 +250,24 @@ test "a cycle may repeat before a value comes, but only with consent" {
     == "passed: 4 events, peak occupancy 1 at cycle 1, 1 left in the queue, 1 cycle repeat allowed"
 }
 
-const split_edge = "H,full,count / 1,1,7,0,x,0,0 / 2,0,x,1,7,1,1"
-
-fn checked_with_consent(capture: Str) -> Text {
-  checked(capture, capacity: 1, mode: allow_cycle_repeats())
+test "a pop whose cycle goes back has its value read first, even ahead of an earlier pop's" {
+  start = "H / 1,1,07,0,xx / 5,0,xx,1,xx / 2,0,xx,1,xx"
+  expect checked("{start} / 4,0,xx,0,00 / 7,0,xx,0,07", latency: 2)
+    == "FAILED: line 4, cycle 2 (event 2): the trace goes back from cycle 5; the model held []"
+  expect checked("{start} / 4,0,xx,0,zz / 7,0,xx,0,07", latency: 2)
+    == `UNREADABLE: line 4: pop_data is "zz"`
+  expect checked("{start} / 7,0,xx,0,07", latency: 2)
+    == "UNREADABLE: line 4: the pop's value is missing"
 }
 
-test "a split edge's second line may leave its flags blank, and still needs consent" {
-  capture = "{split_edge} / {each("", "# 9 / ")}{each("2", "02")},1,8,0,x,{each(",", "  , ", "0,")}"
-  expect checked_with_consent(capture)
-    == "passed: 3 events, peak occupancy 1 at cycle 1, 1 left in the queue, 1 cycle repeat allowed"
-  expect checked("{split_edge} / 2,1,8,0,x,,", capacity: 1)
-    == "FAILED: line 4, cycle 2 (event 2): the trace repeats this cycle; the model held []"
+test "a cycle and a latency may each be as large as an Int" {
+  last = Int.max_value()
+  start = "{usual_header}\n0,1,7,0,x\n1,0,x,1,x\n"
+  expect check_capture(2, "{start}{last},0,x,0,7", latency: last - 1) is :passed(_)
+  expect check_capture(2, "{start}{last},0,x,0,7", latency: last) == :unreadable(3, :missing_value)
 }
 
-test "a flag on that line that isn't blank is read and checked" {
-  expect checked_with_consent("{split_edge} / 2,1,8,0,x,,1")
-    == "FAILED: line 4, cycle 2 (event 2): the count was 1; the model held []"
-  expect checked_with_consent("{split_edge} / 2,1,8,0,x,x,") == `UNREADABLE: line 4: full is "x"`
-  expect checked_with_consent("{split_edge} / 2,1,8,0,x,,\t")
-    == `UNREADABLE: line 4: count is "\x09"`
-}
-
-test "a blank flag is unreadable on any other line, and so is any other blank cell on that one" {
-  expect checked_with_consent("{split_edge} / {each(3, 1)},1,8,0,x,,")
-    == `UNREADABLE: line 4: full is ""`
-  expect checked_with_consent("H,full,count / 1,1,7,0,x,0,0 / 2,0,x,1,7,, / 2,1,8,0,x,,")
-    == `UNREADABLE: line 3: full is ""`
-  expect checked_with_consent("H,empty / 0,0,x,0,x,") == `UNREADABLE: line 2: empty is ""`
-  expect checked_with_consent("{split_edge} / 2,1,8,,x,,") == `UNREADABLE: line 4: pop is ""`
-}
-
-test "flags may be blank after a reset in the same cycle, or a pop that's waiting for its value" {
-  expect checked_with_consent("R,empty / 1,1,x,x,x,x,x / 1,0,1,7,0,x,")
-    == "passed: 2 events, peak occupancy 1 at cycle 1, 1 left in the queue, 1 cycle repeat allowed"
-  capture = "H,full / 1,1,7,0,x,0 / 2,0,x,1,x,1 / 2,1,8,0,x, / 3,0,x,0,7,1"
-  expect checked(capture, capacity: 1, mode: allow_cycle_repeats(), latency: 1)
-    == "passed: 4 events, peak occupancy 1 at cycle 1, 1 left in the queue, 1 cycle repeat allowed"
-}
+// --- A second pop in one cycle ---
 
 const second_pop = "a second pop in one cycle has no value of its own"
 
@@ -276,34 +317,48 @@ test "a flagged underflow may share its cycle with a good pop, before it or afte
     == "passed: 4 events, peak occupancy 1 at cycle 1, 0 left in the queue, 2 underflows tolerated, 2 cycle repeats allowed"
 }
 
-test "a pop whose cycle goes back has its value read first, even ahead of an earlier pop's" {
-  start = "H / 1,1,07,0,xx / 5,0,xx,1,xx / 2,0,xx,1,xx"
-  expect checked("{start} / 4,0,xx,0,00 / 7,0,xx,0,07", latency: 2)
-    == "FAILED: line 4, cycle 2 (event 2): the trace goes back from cycle 5; the model held []"
-  expect checked("{start} / 4,0,xx,0,zz / 7,0,xx,0,07", latency: 2)
-    == `UNREADABLE: line 4: pop_data is "zz"`
-  expect checked("{start} / 7,0,xx,0,07", latency: 2)
-    == "UNREADABLE: line 4: the pop's value is missing"
+// --- Flags on a split edge ---
+
+const split_edge = "H,full,count / 1,1,7,0,x,0,0 / 2,0,x,1,7,1,1"
+
+fn checked_with_consent(capture: Str) -> Text {
+  checked(capture, capacity: 1, mode: allow_cycle_repeats())
 }
 
-test "a cycle and a latency may each be as large as an Int" {
-  last = Int.max_value()
-  start = "{usual_header}\n0,1,7,0,x\n1,0,x,1,x\n"
-  expect check_capture(2, "{start}{last},0,x,0,7", latency: last - 1) is :passed(_)
-  expect check_capture(2, "{start}{last},0,x,0,7", latency: last) == :unreadable(3, :missing_value)
+test "a split edge's second line may leave its flags blank, and still needs consent" {
+  capture = "{split_edge} / {each("", "# 9 / ")}{each("2", "02")},1,8,0,x,{each(",", "  , ", "0,")}"
+  expect checked_with_consent(capture)
+    == "passed: 3 events, peak occupancy 1 at cycle 1, 1 left in the queue, 1 cycle repeat allowed"
+  expect checked("{split_edge} / 2,1,8,0,x,,", capacity: 1)
+    == "FAILED: line 4, cycle 2 (event 2): the trace repeats this cycle; the model held []"
 }
 
-test "a very wide value or cell is printed in full" {
-  wide = "f0".repeat(5000)
-  expect checked("H / 1,1,{wide}1,0,x / 2,0,x,1,0{wide}2")
-    == "FAILED: line 3, cycle 2 (event 1): a pop returned 0x{wide}2, which isn't the oldest value; the model held [0x{wide}1]"
-  expect checked("H / 1,1,{wide}x,0,x") == "UNREADABLE: line 2: push_data is \"{wide}x\""
+test "a flag on a split edge's second line is read and checked if it isn't blank" {
+  expect checked_with_consent("{split_edge} / 2,1,8,0,x,,1")
+    == "FAILED: line 4, cycle 2 (event 2): the count was 1; the model held []"
+  expect checked_with_consent("{split_edge} / 2,1,8,0,x,x,") == `UNREADABLE: line 4: full is "x"`
+  expect checked_with_consent("{split_edge} / 2,1,8,0,x,,\t")
+    == `UNREADABLE: line 4: count is "\x09"`
 }
 
-test "no cell or name can break or overwrite an answer's line" (junk: List<u8>) {
-  before = each("", "{usual_header}\n1,0,x,1,")
-  expect "{check_capture(2, concat([before, junk]))}".bytes.all(byte => byte >= ' ')
+test "only a flag may be blank, and only on a line that repeats a cycle" {
+  expect checked_with_consent("{split_edge} / {each(3, 1)},1,8,0,x,,")
+    == `UNREADABLE: line 4: full is ""`
+  expect checked_with_consent("H,full,count / 1,1,7,0,x,0,0 / 2,0,x,1,7,, / 2,1,8,0,x,,")
+    == `UNREADABLE: line 3: full is ""`
+  expect checked_with_consent("H,empty / 0,0,x,0,x,") == `UNREADABLE: line 2: empty is ""`
+  expect checked_with_consent("{split_edge} / 2,1,8,,x,,") == `UNREADABLE: line 4: pop is ""`
 }
+
+test "flags may be blank after a reset in the same cycle, or a pop that's waiting for its value" {
+  expect checked_with_consent("R,empty / 1,1,x,x,x,x,x / 1,0,1,7,0,x,")
+    == "passed: 2 events, peak occupancy 1 at cycle 1, 1 left in the queue, 1 cycle repeat allowed"
+  capture = "H,full / 1,1,7,0,x,0 / 2,0,x,1,x,1 / 2,1,8,0,x, / 3,0,x,0,7,1"
+  expect checked(capture, capacity: 1, mode: allow_cycle_repeats(), latency: 1)
+    == "passed: 4 events, peak occupancy 1 at cycle 1, 1 left in the queue, 1 cycle repeat allowed"
+}
+
+// --- Resets ---
 
 const begins_in_reset =
   "R,empty / 0,1,x,xx,x,xx,x / 1,1,x,xx,x,xx,x / 2,0,1,07,0,xx,1 / 3,0,0,xx,1,07,0"
@@ -360,6 +415,15 @@ test "a pop still needs its value if that's due in a reset, or after one" {
   expect checked(start, latency: 2) == "UNREADABLE: line 3: the pop's value is missing"
 }
 
+test "resets may share their cycles with pushes and a pop that's waiting for its value" {
+  first_cycle = "1,1,7,0,x,0,0 / 1,x,x,x,x,1, / 1,1,8,0,x,0,"
+  capture = "H,reset,count / {first_cycle} / 2,0,x,1,x,0,1 / 2,x,x,x,x,1,x / 3,0,x,0,8,0,0"
+  expect checked(capture, mode: allow_cycle_repeats(), latency: 1)
+    == "passed: 6 events, peak occupancy 1 at cycle 1, 0 left in the queue, 3 cycle repeats allowed, 1 value dropped by reset"
+}
+
+// --- Leaving reset ---
+
 test "a capture that never leaves reset doesn't pass, and names no line" {
   expect checked("R / 0,1,x,xx,x,xx / 1,1,1,07,0,xx", latency: each(0, 1))
     == "UNREADABLE: the capture never leaves reset"
@@ -385,50 +449,4 @@ test "a capture that's in reset so far can still leave it" {
   for line in lines[3..] { checker.add_line(line) }
   expect "{checker.answer()}"
     == "passed: 4 events, peak occupancy 1 at cycle 2, 0 left in the queue"
-}
-
-test "a checker takes several lines at once, and an empty text is a blank line" {
-  var checker = CaptureChecker.new(2)
-  checker.add_line("{usual_header}\r\n1,1,7,0,x\n")
-  checker.add_line("")
-  checker.add_line("# drain\n2,0,x,1,8")
-  expect "{checker.answer()}"
-    == "FAILED: line 5, cycle 2 (event 1): a pop returned 0x8, which isn't the oldest value; the model held [0x7]"
-}
-
-test "a checker that's copied while a pop waits shares nothing with its copy" {
-  var original = CaptureChecker.new(2, latency: 1)
-  original.add_line("{usual_header}\n1,1,7,0,x\n2,0,x,1,x")
-  var duplicate = copy original
-  original.add_line("3,0,x,0,7")
-  expect "{duplicate.answer()}" == "UNREADABLE: line 3: the pop's value is missing"
-
-  duplicate.add_line("3,0,x,0,8")
-  expect "{original.answer()}"
-    == "passed: 3 events, peak occupancy 1 at cycle 1, 0 left in the queue"
-  expect "{duplicate.answer()}"
-    == "FAILED: line 3, cycle 2 (event 1): a pop returned 0x8, which isn't the oldest value; the model held [0x7]"
-}
-
-test "a # begins a comment if the first column isn't ignored, even where its cell isn't read" {
-  expect checked("pop_data,cycle,push,push_data,pop / x,1,1,7,0 / #,2,1,8,0")
-    == "passed: 1 event, peak occupancy 1 at cycle 1, 1 left in the queue"
-}
-
-test "a line that's one tab isn't blank" {
-  expect checked("H / 1,1,7,0,x / \t") == "UNREADABLE: line 3: expected 5 cells, found 1"
-}
-
-test "a refused push passes only if the queue is full, as one with no capacity always is" {
-  expect checked("H,refused,empty,full / 1,1,0A,0,x,1,1,1", capacity: 0)
-    == "passed: 1 event, peak occupancy 0, 0 left in the queue"
-  expect checked("H,refused,empty,full / 1,1,0A,0,x,1,1,0", capacity: 1)
-    == "FAILED: line 2, cycle 1 (event 0): a queue with room refused 0xa; the model held []"
-}
-
-test "resets may share their cycles with pushes and a pop that's waiting for its value" {
-  first_cycle = "1,1,7,0,x,0,0 / 1,x,x,x,x,1, / 1,1,8,0,x,0,"
-  capture = "H,reset,count / {first_cycle} / 2,0,x,1,x,0,1 / 2,x,x,x,x,1,x / 3,0,x,0,8,0,0"
-  expect checked(capture, mode: allow_cycle_repeats(), latency: 1)
-    == "passed: 6 events, peak occupancy 1 at cycle 1, 0 left in the queue, 3 cycle repeats allowed, 1 value dropped by reset"
 }
