@@ -1,5 +1,4 @@
-// Checks captures as an importer does. In these, H is the usual header, R is that with a `reset`
-// column, and ` / ` ends a line.
+// Checks captures as an importer does. In these, ` / ` ends a line.
 
 import fifoscore {
   CaptureChecker, Hex, Mismatch, Mode, allow_cycle_repeats, check_capture, strict,
@@ -9,10 +8,11 @@ import fifoscore {
 const usual_header = "cycle,push,push_data,pop,pop_data"
 const reset_header = "cycle,reset,push,push_data,pop,pop_data"
 
+fn lines_of(capture: Str) -> List<Text> { capture.split_text(" / ").map(line => Text(line)) }
+
 // Returns the printed answer, which has to be the same however the lines end and are given.
 fn checked(capture: Str, capacity: Size = 2, mode: Mode = strict, latency: Size = 0) -> Text {
-  text = capture.replace("H", usual_header).replace("R", reset_header)
-  lines = text.split_text(" / ").map(line => Text(line))
+  lines = lines_of(capture)
   answer = check_capture(capacity, lines.join("\n"), mode, latency)
   for ending in ["", "\n", "\r\n"] {
     var checker = CaptureChecker.new(capacity, mode, latency)
@@ -33,14 +33,16 @@ test "a capture passes with comments, spaces, other columns and junk in cells th
 
 test "a mismatch names its line, and tells apart values of any width" {
   expect checked(
-    "H / 1,1,10000000000000000AB,0,x / 2,1,00,0,x /  / 3,0,x,1,00000000000000000AB / junk"
+    "{usual_header} / 1,1,10000000000000000AB,0,x / 2,1,00,0,x /  / 3,0,x,1,00000000000000000AB / junk"
   )
     == "FAILED: line 5, cycle 3 (event 2): a pop returned 0xab, which isn't the oldest value; the model held [0x10000000000000000ab, 0x0]"
 }
 
 test "a line that isn't understood makes the capture unreadable" {
-  expect checked("H / 1,1,00,0,xx / 2,0,xx,1,xx") == `UNREADABLE: line 3: pop_data is "xx"`
-  expect checked("H / 1,1,00,0,xx / 2,0,xx") == "UNREADABLE: line 3: expected 5 cells, found 3"
+  expect checked("{usual_header} / 1,1,00,0,xx / 2,0,xx,1,xx")
+    == `UNREADABLE: line 3: pop_data is "xx"`
+  expect checked("{usual_header} / 1,1,00,0,xx / 2,0,xx")
+    == "UNREADABLE: line 3: expected 5 cells, found 3"
   expect checked("pop,cycle,push,push_data,pop_data / z,-1,0,0,0")
     == `UNREADABLE: line 2: cycle is "-1"`
 }
@@ -52,13 +54,14 @@ test "a bad header makes the capture unreadable" {
 }
 
 test "a capture with no events doesn't pass" {
-  expect checked(each("H", "", "# run 7", "H /  / # the end"))
+  expect checked(each(usual_header, "", "# run 7", "{usual_header} /  / # the end"))
     == "UNREADABLE: the capture has no events"
 }
 
 test "a line is read before it's checked, and the first problem stays the answer" {
-  expect checked("H,count / 1,0,x,1,07,x / 2,0,x,1,07,0") == `UNREADABLE: line 2: count is "x"`
-  expect checked("H / 1,0,x,1,07 / 2,x,x,x,x")
+  expect checked("{usual_header},count / 1,0,x,1,07,x / 2,0,x,1,07,0")
+    == `UNREADABLE: line 2: count is "x"`
+  expect checked("{usual_header} / 1,0,x,1,07 / 2,x,x,x,x")
     == "FAILED: line 2, cycle 1 (event 0): an empty queue returned 0x7 with no underflow flag; the model held []"
 }
 
@@ -78,9 +81,10 @@ test "a program can tell the answers apart, and take their lines" {
 
 test "a very wide value or cell is printed in full" {
   wide = "f0".repeat(5000)
-  expect checked("H / 1,1,{wide}1,0,x / 2,0,x,1,0{wide}2")
+  expect checked("{usual_header} / 1,1,{wide}1,0,x / 2,0,x,1,0{wide}2")
     == "FAILED: line 3, cycle 2 (event 1): a pop returned 0x{wide}2, which isn't the oldest value; the model held [0x{wide}1]"
-  expect checked("H / 1,1,{wide}x,0,x") == "UNREADABLE: line 2: push_data is \"{wide}x\""
+  expect checked("{usual_header} / 1,1,{wide}x,0,x")
+    == "UNREADABLE: line 2: push_data is \"{wide}x\""
 }
 
 test "no cell or name can break or overwrite an answer's line" (junk: List<u8>) {
@@ -91,14 +95,14 @@ test "no cell or name can break or overwrite an answer's line" (junk: List<u8>) 
 // --- Pushes and pops ---
 
 test "a refused push passes only if the queue is full, as one with no capacity always is" {
-  expect checked("H,refused,empty,full / 1,1,0A,0,x,1,1,1", capacity: 0)
+  expect checked("{usual_header},refused,empty,full / 1,1,0A,0,x,1,1,1", capacity: 0)
     == "passed: 1 event, peak occupancy 0, 0 left in the queue"
-  expect checked("H,refused,empty,full / 1,1,0A,0,x,1,1,0", capacity: 1)
+  expect checked("{usual_header},refused,empty,full / 1,1,0A,0,x,1,1,0", capacity: 1)
     == "FAILED: line 2, cycle 1 (event 0): a queue with room refused 0xa; the model held []"
 }
 
 test "an underflow's value isn't read, and it passes only if it's tolerated" {
-  capture = "H,underflow / 1,0,xx,1,xx,1"
+  capture = "{usual_header},underflow / 1,0,xx,1,xx,1"
   latency = each(0, 1)
   expect checked(capture, latency: latency)
     == "FAILED: line 2, cycle 1 (event 0): an empty queue was popped; the model held []"
@@ -114,7 +118,8 @@ test "a CR ends a line only before an LF" {
 }
 
 test "a line that's one tab isn't blank" {
-  expect checked("H / 1,1,7,0,x / \t") == "UNREADABLE: line 3: expected 5 cells, found 1"
+  expect checked("{usual_header} / 1,1,7,0,x / \t")
+    == "UNREADABLE: line 3: expected 5 cells, found 1"
 }
 
 test "bytes that aren't text may be in a comment, or a cell that isn't read" {
@@ -134,30 +139,32 @@ test "a checker takes several lines at once, and an empty text is a blank line" 
 // --- Comments ---
 
 test "skipped lines are numbered, and a comment has to begin its line" {
-  expect checked("    / # a, b /  / H /    /  # c")
+  expect checked("    / # a, b /  / {usual_header} /    /  # c")
     == "UNREADABLE: line 6: expected 5 cells, found 1"
 }
 
 const comment_or_event = "this line could be a comment or an event"
 
 test "a line that could be a comment, or an event whose note begins with #, is unreadable" {
-  header = each("_note,H", " _ ,H")
+  header = each("_note,{usual_header}", " _ ,{usual_header}")
   line = each("#2 retry,2,0,x,1,8", "#,,,,,", "# a, b, c, d, e, f")
   expect checked("{header} / ok,1,1,7,0,x / {line} / ok,3,0,x,1,7")
     == "UNREADABLE: line 3: {comment_or_event}"
 }
 
 test "a pop that's still waiting at a line that could be a comment or an event has its value missing" {
-  expect checked("_note,H / ok,1,1,7,0,x / ok,2,0,x,1,x / #3,3,0,x,0,7 / ok,3,0,x,0,7", latency: 1)
-    == "UNREADABLE: line 3: the pop's value is missing"
+  expect checked(
+    "_note,{usual_header} / ok,1,1,7,0,x / ok,2,0,x,1,x / #3,3,0,x,0,7 / ok,3,0,x,0,7",
+    latency: 1,
+  ) == "UNREADABLE: line 3: the pop's value is missing"
 }
 
 test "a line that begins with # is skipped if it couldn't be an event" {
   capture = each(
-    "_note,H / ok,1,1,7,0,x / # phase 2, drain / ok,3,0,x,1,7",
-    "_note,H / ok,1,1,7,0,x / #2,2,0,x,1,8,9 / ok,3,0,x,1,7",
-    "#0,0,0,x,1,8 / _note,H / ok,1,1,7,0,x / ok,3,0,x,1,7",
-    "H,_note / 1,1,7,0,x,ok / #2,0,x,1,8,ok / 3,0,x,1,7,ok",
+    "_note,{usual_header} / ok,1,1,7,0,x / # phase 2, drain / ok,3,0,x,1,7",
+    "_note,{usual_header} / ok,1,1,7,0,x / #2,2,0,x,1,8,9 / ok,3,0,x,1,7",
+    "#0,0,0,x,1,8 / _note,{usual_header} / ok,1,1,7,0,x / ok,3,0,x,1,7",
+    "{usual_header},_note / 1,1,7,0,x,ok / #2,0,x,1,8,ok / 3,0,x,1,7,ok",
   )
   expect checked(capture) == "passed: 2 events, peak occupancy 1 at cycle 1, 0 left in the queue"
 }
@@ -168,13 +175,13 @@ test "a # begins a comment if the first column isn't ignored, even where its cel
 }
 
 test "a note may have a # after a space" {
-  expect checked("_note,H /  #1,1,1,7,0,x")
+  expect checked("_note,{usual_header} /  #1,1,1,7,0,x")
     == "passed: 1 event, peak occupancy 1 at cycle 1, 1 left in the queue"
 }
 
 // --- Read latency ---
 
-const late_values = "H / 1,1,07,0,xx / 2,1,08,1,00 / 3,0,xx,1,07"
+const late_values = "{usual_header} / 1,1,07,0,xx / 2,1,08,1,00 / 3,0,xx,1,07"
 
 test "with a latency, a pop's value comes from a later line" {
   expect checked("{late_values} / 4,0,xx,0,08", latency: 1)
@@ -185,7 +192,7 @@ test "with a latency, a pop's value comes from a later line" {
 
 test "a value that's missing so far can still come" {
   var checker = CaptureChecker.new(2, latency: 1)
-  for line in late_values.replace("H", usual_header).split_text(" / ") { checker.add_line(line) }
+  for line in lines_of(late_values) { checker.add_line(line) }
   expect "{checker.answer()}" == "UNREADABLE: line 4: the pop's value is missing"
   checker.add_line("4,0,xx,0,08")
   expect "{checker.answer()}"
@@ -228,7 +235,7 @@ test "a line gives its value even if it's unreadable itself" {
 }
 
 test "a pop is judged before the lines that come ahead of its value" {
-  start = "H,count / 1,1,07,0,xx,0 / 2,0,xx,1,xx,1 / 3,0,xx,0,xx,9"
+  start = "{usual_header},count / 1,1,07,0,xx,0 / 2,0,xx,1,xx,1 / 3,0,xx,0,xx,9"
   expect checked("{start} / 4,0,xx,0,06,0", latency: 2)
     == "FAILED: line 3, cycle 2 (event 1): a pop returned 0x6, which isn't the oldest value; the model held [0x7]"
   expect checked("{start} / 4,0,xx,0,07,0", latency: 2)
@@ -236,14 +243,14 @@ test "a pop is judged before the lines that come ahead of its value" {
 }
 
 test "a late value is read before the flags on its pop's line" {
-  start = "H,count / 1,1,07,0,xx,0 / 2,0,xx,1,xx,z"
+  start = "{usual_header},count / 1,1,07,0,xx,0 / 2,0,xx,1,xx,z"
   expect checked(start, latency: 1) == "UNREADABLE: line 3: the pop's value is missing"
   expect checked("{start} / 3,0,xx,0,xx,0", latency: 1) == `UNREADABLE: line 3: pop_data is "xx"`
   expect checked("{start} / 3,0,xx,0,06,0", latency: 1) == `UNREADABLE: line 3: count is "z"`
 }
 
 test "a cycle may repeat before a value comes, but only with consent" {
-  capture = "H / 1,1,07,0,xx / 2,0,xx,1,xx / 2,1,08,0,xx / 3,0,xx,0,07"
+  capture = "{usual_header} / 1,1,07,0,xx / 2,0,xx,1,xx / 2,1,08,0,xx / 3,0,xx,0,07"
   expect checked(capture, capacity: 1, latency: 1)
     == "FAILED: line 4, cycle 2 (event 2): the trace repeats this cycle; the model held []"
   expect checked(capture, capacity: 1, mode: allow_cycle_repeats(), latency: 1)
@@ -251,7 +258,7 @@ test "a cycle may repeat before a value comes, but only with consent" {
 }
 
 test "a pop whose cycle goes back has its value read first, even ahead of an earlier pop's" {
-  start = "H / 1,1,07,0,xx / 5,0,xx,1,xx / 2,0,xx,1,xx"
+  start = "{usual_header} / 1,1,07,0,xx / 5,0,xx,1,xx / 2,0,xx,1,xx"
   expect checked("{start} / 4,0,xx,0,00 / 7,0,xx,0,07", latency: 2)
     == "FAILED: line 4, cycle 2 (event 2): the trace goes back from cycle 5; the model held []"
   expect checked("{start} / 4,0,xx,0,zz / 7,0,xx,0,07", latency: 2)
@@ -273,7 +280,7 @@ const second_pop = "a second pop in one cycle has no value of its own"
 
 test "with a latency, a second pop in one cycle is unreadable, unless the first is wrong" {
   mode = each(strict, allow_cycle_repeats())
-  start = "H / 1,1,7,0,x / 2,1,7,0,x / 3,0,x,1,x / 3,0,x,1,x"
+  start = "{usual_header} / 1,1,7,0,x / 2,1,7,0,x / 3,0,x,1,x / 3,0,x,1,x"
   expect checked("{start} / 4,0,x,0,7 / 4,0,x,0,9", mode: mode, latency: 1)
     == "UNREADABLE: line 5: {second_pop}"
   expect checked("{start} / 4,0,x,0,6 / 4,0,x,0,9", mode: mode, latency: 1)
@@ -282,18 +289,20 @@ test "with a latency, a second pop in one cycle is unreadable, unless the first 
 }
 
 test "a good design isn't blamed for a second pop in one cycle" {
-  capture = "H / 1,1,7,0,x / 2,1,8,0,x / 3,0,x,1,x / 3,0,x,1,x / 4,0,x,0,7 / 4,0,x,0,8"
+  capture = "{usual_header} / 1,1,7,0,x / 2,1,8,0,x / 3,0,x,1,x / 3,0,x,1,x / 4,0,x,0,7 / 4,0,x,0,8"
   expect checked(capture, mode: allow_cycle_repeats(), latency: 1)
     == "UNREADABLE: line 5: {second_pop}"
 }
 
 test "with no latency, each pop in a cycle has its own line's value" {
-  expect checked("H / 1,1,7,0,x / 2,1,8,0,x / 3,0,x,1,7 / 3,0,x,1,8", mode: allow_cycle_repeats())
-    == "passed: 4 events, peak occupancy 2 at cycle 2, 0 left in the queue, 1 cycle repeat allowed"
+  expect checked(
+    "{usual_header} / 1,1,7,0,x / 2,1,8,0,x / 3,0,x,1,7 / 3,0,x,1,8",
+    mode: allow_cycle_repeats(),
+  ) == "passed: 4 events, peak occupancy 2 at cycle 2, 0 left in the queue, 1 cycle repeat allowed"
 }
 
 test "a second pop's problem takes the place of pop_data in the table's order" {
-  start = "H,underflow,count / 1,1,7,0,x,0,0 / 2,0,x,1,x,0,1"
+  start = "{usual_header},underflow,count / 1,1,7,0,x,0,0 / 2,0,x,1,x,0,1"
   end = "3,0,x,0,7,0,0"
   expect checked("{start} / 2,0,x,1,x,z,z / {end}", latency: 1)
     == `UNREADABLE: line 4: underflow is "z"`
@@ -303,7 +312,7 @@ test "a second pop's problem takes the place of pop_data in the table's order" {
 
 test "a pop is a cycle's second whatever comes between, until the cycle changes" {
   mode = allow_cycle_repeats()
-  start = "R / 1,0,1,7,0,x / 2,0,0,x,1,x"
+  start = "{reset_header} / 1,0,1,7,0,x / 2,0,0,x,1,x"
   between = each("2,0,0,x,0,x", "2,1,x,x,x,x", "# 2")
   expect checked("{start} / {between} / 2,0,0,x,1,x / 4,0,0,x,0,7", mode: mode, latency: 2)
     == "UNREADABLE: line 5: {second_pop}"
@@ -312,14 +321,14 @@ test "a pop is a cycle's second whatever comes between, until the cycle changes"
 }
 
 test "a flagged underflow may share its cycle with a good pop, before it or after" {
-  capture = "H,underflow / 1,1,7,1,x,1 / 1,0,x,1,x,0 / 1,0,x,1,x,1 / 2,0,x,0,7,0"
+  capture = "{usual_header},underflow / 1,1,7,1,x,1 / 1,0,x,1,x,0 / 1,0,x,1,x,1 / 2,0,x,0,7,0"
   expect checked(capture, mode: tolerate_underflow().plus(allow_cycle_repeats()), latency: 1)
     == "passed: 4 events, peak occupancy 1 at cycle 1, 0 left in the queue, 2 underflows tolerated, 2 cycle repeats allowed"
 }
 
 // --- Flags on a split edge ---
 
-const split_edge = "H,full,count / 1,1,7,0,x,0,0 / 2,0,x,1,7,1,1"
+const split_edge = "{usual_header},full,count / 1,1,7,0,x,0,0 / 2,0,x,1,7,1,1"
 
 fn checked_with_consent(capture: Str) -> Text {
   checked(capture, capacity: 1, mode: allow_cycle_repeats())
@@ -344,16 +353,18 @@ test "a flag on a split edge's second line is read and checked if it isn't blank
 test "only a flag may be blank, and only on a line that repeats a cycle" {
   expect checked_with_consent("{split_edge} / {each(3, 1)},1,8,0,x,,")
     == `UNREADABLE: line 4: full is ""`
-  expect checked_with_consent("H,full,count / 1,1,7,0,x,0,0 / 2,0,x,1,7,, / 2,1,8,0,x,,")
-    == `UNREADABLE: line 3: full is ""`
-  expect checked_with_consent("H,empty / 0,0,x,0,x,") == `UNREADABLE: line 2: empty is ""`
+  expect checked_with_consent(
+    "{usual_header},full,count / 1,1,7,0,x,0,0 / 2,0,x,1,7,, / 2,1,8,0,x,,"
+  ) == `UNREADABLE: line 3: full is ""`
+  expect checked_with_consent("{usual_header},empty / 0,0,x,0,x,")
+    == `UNREADABLE: line 2: empty is ""`
   expect checked_with_consent("{split_edge} / 2,1,8,,x,,") == `UNREADABLE: line 4: pop is ""`
 }
 
 test "flags may be blank after a reset in the same cycle, or a pop that's waiting for its value" {
-  expect checked_with_consent("R,empty / 1,1,x,x,x,x,x / 1,0,1,7,0,x,")
+  expect checked_with_consent("{reset_header},empty / 1,1,x,x,x,x,x / 1,0,1,7,0,x,")
     == "passed: 2 events, peak occupancy 1 at cycle 1, 1 left in the queue, 1 cycle repeat allowed"
-  capture = "H,full / 1,1,7,0,x,0 / 2,0,x,1,x,1 / 2,1,8,0,x, / 3,0,x,0,7,1"
+  capture = "{usual_header},full / 1,1,7,0,x,0 / 2,0,x,1,x,1 / 2,1,8,0,x, / 3,0,x,0,7,1"
   expect checked(capture, capacity: 1, mode: allow_cycle_repeats(), latency: 1)
     == "passed: 4 events, peak occupancy 1 at cycle 1, 1 left in the queue, 1 cycle repeat allowed"
 }
@@ -361,7 +372,7 @@ test "flags may be blank after a reset in the same cycle, or a pop that's waitin
 // --- Resets ---
 
 const begins_in_reset =
-  "R,empty / 0,1,x,xx,x,xx,x / 1,1,x,xx,x,xx,x / 2,0,1,07,0,xx,1 / 3,0,0,xx,1,07,0"
+  "{reset_header},empty / 0,1,x,xx,x,xx,x / 1,1,x,xx,x,xx,x / 2,0,1,07,0,xx,1 / 3,0,0,xx,1,07,0"
 
 test "a capture may begin in reset, while its signals are unknown" {
   expect checked(begins_in_reset)
@@ -369,7 +380,7 @@ test "a capture may begin in reset, while its signals are unknown" {
 }
 
 test "a reset pushes nothing, has no flags to check and leaves the queue empty" {
-  start = "R,count / 1,0,1,07,0,xx,0 / 2,0,1,08,0,xx,1 / 3,1,1,09,0,xx,5"
+  start = "{reset_header},count / 1,0,1,07,0,xx,0 / 2,0,1,08,0,xx,1 / 3,1,1,09,0,xx,5"
   expect checked("{start} / 4,0,1,0a,0,xx,0")
     == "passed: 4 events, peak occupancy 2 at cycle 2, 1 left in the queue, 2 values dropped by reset"
   expect checked("{start} / 4,0,1,0a,0,xx,2")
@@ -377,35 +388,40 @@ test "a reset pushes nothing, has no flags to check and leaves the queue empty" 
 }
 
 test "a value from before a reset can't be popped after it" {
-  expect checked("R / 1,0,1,07,0,xx / 2,1,0,xx,0,xx / 3,0,1,08,0,xx / 4,0,0,xx,1,07")
+  expect checked("{reset_header} / 1,0,1,07,0,xx / 2,1,0,xx,0,xx / 3,0,1,08,0,xx / 4,0,0,xx,1,07")
     == "FAILED: line 5, cycle 4 (event 3): a pop returned 0x7, which isn't the oldest value; the model held [0x8]"
 }
 
 test "a reset needs a good bit, a good cycle and the right number of cells" {
-  expect checked("R / 1,x,x,xx,0,xx") == `UNREADABLE: line 2: reset is "x"`
-  expect checked("R / x,1,0,xx,0,xx") == `UNREADABLE: line 2: cycle is "x"`
-  expect checked("R / 1,1") == "UNREADABLE: line 2: expected 6 cells, found 2"
-  expect checked("R") == "UNREADABLE: the capture has no events"
+  expect checked("{reset_header} / 1,x,x,xx,0,xx") == `UNREADABLE: line 2: reset is "x"`
+  expect checked("{reset_header} / x,1,0,xx,0,xx") == `UNREADABLE: line 2: cycle is "x"`
+  expect checked("{reset_header} / 1,1") == "UNREADABLE: line 2: expected 6 cells, found 2"
+  expect checked(reset_header) == "UNREADABLE: the capture has no events"
 }
 
 test "the counts cover the whole capture, and dropped values come last" {
-  expect checked("R,underflow / 1,0,1,07,1,xx,1 / 2,1,x,xx,x,xx,x", mode: tolerate_underflow())
+  expect checked(
+    "{reset_header},underflow / 1,0,1,07,1,xx,1 / 2,1,x,xx,x,xx,x",
+    mode: tolerate_underflow(),
+  )
     == "passed: 2 events, peak occupancy 1 at cycle 1, 0 left in the queue, 1 underflow tolerated, 1 value dropped by reset"
 }
 
 test "a cycle count that a reset clears has gone back" {
-  expect checked("R / 5,0,1,07,0,xx / 6,1,x,xx,x,xx / 0,0,1,08,0,xx")
+  expect checked("{reset_header} / 5,0,1,07,0,xx / 6,1,x,xx,x,xx / 0,0,1,08,0,xx")
     == "FAILED: line 4, cycle 0 (event 2): the trace goes back from cycle 6; the model held []"
 }
 
 test "with a latency, a reset awaits no value" {
   reset = each("0,1,x,xx,x,xx", "0,1,0,xx,1,xx")
-  expect checked("R / {reset} / 1,0,1,07,0,xx / 2,0,0,xx,1,xx / 3,0,0,xx,0,07", latency: 1)
-    == "passed: 4 events, peak occupancy 1 at cycle 1, 0 left in the queue"
+  expect checked(
+    "{reset_header} / {reset} / 1,0,1,07,0,xx / 2,0,0,xx,1,xx / 3,0,0,xx,0,07",
+    latency: 1,
+  ) == "passed: 4 events, peak occupancy 1 at cycle 1, 0 left in the queue"
 }
 
 test "a pop still needs its value if that's due in a reset, or after one" {
-  start = "R / 1,0,1,07,0,xx / 2,0,1,08,1,xx / 3,1,x,xx,x,xx"
+  start = "{reset_header} / 1,0,1,07,0,xx / 2,0,1,08,1,xx / 3,1,x,xx,x,xx"
   due = "{start} / 4,{each(0, 1)},0,xx,0"
   expect checked("{due},07", latency: 2)
     == "passed: 4 events, peak occupancy 1 at cycle 1, 0 left in the queue, 1 value dropped by reset"
@@ -417,7 +433,8 @@ test "a pop still needs its value if that's due in a reset, or after one" {
 
 test "resets may share their cycles with pushes and a pop that's waiting for its value" {
   first_cycle = "1,1,7,0,x,0,0 / 1,x,x,x,x,1, / 1,1,8,0,x,0,"
-  capture = "H,reset,count / {first_cycle} / 2,0,x,1,x,0,1 / 2,x,x,x,x,1,x / 3,0,x,0,8,0,0"
+  capture =
+    "{usual_header},reset,count / {first_cycle} / 2,0,x,1,x,0,1 / 2,x,x,x,x,1,x / 3,0,x,0,8,0,0"
   expect checked(capture, mode: allow_cycle_repeats(), latency: 1)
     == "passed: 6 events, peak occupancy 1 at cycle 1, 0 left in the queue, 3 cycle repeats allowed, 1 value dropped by reset"
 }
@@ -425,24 +442,29 @@ test "resets may share their cycles with pushes and a pop that's waiting for its
 // --- Leaving reset ---
 
 test "a capture that never leaves reset doesn't pass, and names no line" {
-  expect checked("R / 0,1,x,xx,x,xx / 1,1,1,07,0,xx", latency: each(0, 1))
+  expect checked("{reset_header} / 0,1,x,xx,x,xx / 1,1,1,07,0,xx", latency: each(0, 1))
     == "UNREADABLE: the capture never leaves reset"
   expect check_capture(2, "{reset_header}\n0,1,x,x,x,x") == :unreadable(none, :never_leaves_reset)
 }
 
 test "one idle event is enough to leave reset, wherever it comes" {
-  expect checked(each("R / 0,1,x,xx,x,xx / 1,0,0,xx,0,xx", "R / 0,0,0,xx,0,xx / 1,1,x,xx,x,xx"))
-    == "passed: 2 events, peak occupancy 0, 0 left in the queue"
+  expect checked(
+    each(
+      "{reset_header} / 0,1,x,xx,x,xx / 1,0,0,xx,0,xx",
+      "{reset_header} / 0,0,0,xx,0,xx / 1,1,x,xx,x,xx",
+    )
+  ) == "passed: 2 events, peak occupancy 0, 0 left in the queue"
 }
 
 test "any other problem comes before never leaving reset" {
-  expect checked("R / 0,1,x,xx,x,xx / 0,1,x,xx,x,xx")
+  expect checked("{reset_header} / 0,1,x,xx,x,xx / 0,1,x,xx,x,xx")
     == "FAILED: line 3, cycle 0 (event 1): the trace repeats this cycle; the model held []"
-  expect checked("R / 0,1,x,xx,x,xx / 1,1") == "UNREADABLE: line 3: expected 6 cells, found 2"
+  expect checked("{reset_header} / 0,1,x,xx,x,xx / 1,1")
+    == "UNREADABLE: line 3: expected 6 cells, found 2"
 }
 
 test "a capture that's in reset so far can still leave it" {
-  lines = begins_in_reset.replace("R", reset_header).split_text(" / ").map(line => Text(line))
+  lines = lines_of(begins_in_reset)
   var checker = CaptureChecker.new(2)
   for line in lines[..3] { checker.add_line(line) }
   expect "{checker.answer()}" == "UNREADABLE: the capture never leaves reset"
