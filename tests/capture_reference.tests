@@ -1,10 +1,10 @@
-// Compares a capture's answers with a plain version, which is written from the tickets' words. It
-// has the whole text, looks ahead for each value, and gives `replay` events that it builds by hand.
+// Compares a capture's answers with a plain version of the rules in README.md and NOTES.md. It has
+// the whole text, looks ahead for each value, and gives `replay` events that it builds by hand.
 
 import fifoscore {
   CaptureChecker, Event, Mode, Model, Verdict, allow_cycle_repeats, check_capture, replay, strict,
-  tolerate_underflow,
 }
+import ./inputs { Small, Stimulus, mode_for }
 
 const known = [
   "cycle", "reset", "push", "refused", "push_data", "pop", "underflow", "pop_data", "empty", "full",
@@ -162,8 +162,6 @@ fn expect_agreement(capacity: Size, lines: [Text], mode: Mode, latency: Size) {
   }
 }
 
-type Small = Int where 0 <= it <= 3
-data Stimulus { push: Small?, pop: Bool }
 type Stimuli = List<Stimulus> where it.size <= 12
 
 // The positions of the stimuli that a reset comes before. They wrap around.
@@ -216,11 +214,6 @@ fn printed(events: [Event<Small>], latency: Size) -> List<List<Text>> {
   }
 
   table
-}
-
-fn mode_for(may_underflow: Bool, may_repeat: Bool) -> Mode {
-  tolerance = if may_underflow { tolerate_underflow() } else { strict }
-  if may_repeat { tolerance.plus(allow_cycle_repeats()) } else { tolerance }
 }
 
 test "a correct queue's capture passes, with the plain version's summary" (

@@ -2,14 +2,10 @@
 // catch a slip that the code and its claims share.
 
 import fifoscore {
-  Event, Fault, Mismatch, Mode, Model, Scoreboard, Summary, Verdict, allow_cycle_repeats, replay,
-  strict, tolerate_underflow,
+  Event, Fault, Mismatch, Model, Scoreboard, Summary, Verdict, allow_cycle_repeats, replay,
+  tolerate_underflow,
 }
-
-// There are few values and little room, so that values repeat and the queue often fills.
-type Small = Int where 0 <= it <= 3
-
-data Stimulus { push: Small?, pop: Bool }
+import ./inputs { Small, Stimulus, mode_for }
 
 fn driven(capacity: Size, stimuli: [Stimulus]) -> List<Event<Small>> {
   var model = Model<Small>.new(capacity)
@@ -89,11 +85,6 @@ fn plain_replay(
     cycle_repeats: events.size - Set.of(events.map(event => event.cycle)).size,
     dropped: dropped.size,
   })
-}
-
-fn mode_for(may_underflow: Bool, may_repeat: Bool) -> Mode {
-  tolerance = if may_underflow { tolerate_underflow() } else { strict }
-  if may_repeat { tolerance.plus(allow_cycle_repeats()) } else { tolerance }
 }
 
 fn expect_agreement(capacity: Size, events: [Event<Small>]) {
