@@ -63,10 +63,11 @@ pub fn Judge.add(edit self, cells: Cells) -> Answer? {
 
   @keep(cells)
   @offer(cells)
-  while @backlog.has_ready_row() {
-    invariant is_consistent(self, @lines.size)
-    decreases @backlog.rows.size
+  row_count = @backlog.rows.size
+  for replayed in 0..row_count {
+    invariant is_consistent(self, @lines.size) and @backlog.rows.size == row_count - replayed
 
+    if not @backlog.has_ready_row() { break }
     if @replay_first() is some(answer) { return answer }
   }
 
