@@ -30,7 +30,7 @@ pub fn Cells.parse(layout: Layout, line: Int, text: [u8]) -> Cells fails Problem
     cycle_of(source) is none and is_line_problem(problem, source, Context {})
   }
 
-  all = split_cells(text)
+  all = split_cells(text, expected: layout.width)
   if all.size != layout.width { fail :wrong_cell_count(layout.width, all.size) }
   cycle = parse_decimal(:cycle, all[layout.position(:cycle) else never])
   Cells { layout, all, line, cycle }

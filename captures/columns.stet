@@ -61,10 +61,14 @@ pub fn Layout.parse(header: [u8]) -> Layout fails Problem {
 
 pub fn Layout.position(self, column: Column) -> Size? { @positions[Int(column)] }
 
-pub fn split_cells(line: [u8]) -> List<[u8]> {
+// A caller that knows how many cells to expect saves the list from growing.
+pub fn split_cells(line: [u8], expected: Size = 0) -> List<[u8]> {
   claim result == cells_of(line)
 
-  line.split(',').map(cell => cell.trim_chars(" "))
+  var cells = List<[u8]>()
+  cells.reserve(expected)
+  for cell in line.split(',') { cells.push(cell.trim_chars(" ")) }
+  cells
 }
 
 fn column_named(name: [u8]) -> Column? {
