@@ -3,6 +3,7 @@ Replays the push and pop trace of a bounded queue against a plain model of it. I
 
 Add it to your project with `stet add PATH/TO/fifoscore hw/fifoscore`. It needs no grants.
 
+## Replay a trace
 ```stet
 import hw/fifoscore { Event, replay }
 
@@ -20,7 +21,9 @@ fn main() -> u8 {
 }
 ```
 
-    FAILED: cycle 15 (event 3): a pop returned 8, which isn't the oldest value; the model held [7, 8]
+```
+FAILED: cycle 15 (event 3): a pop returned 8, which isn't the oldest value; the model held [7, 8]
+```
 
 | Call | What it does |
 |-|-|
@@ -74,15 +77,19 @@ fn main() -> u8 fails nothing {
 }
 ```
 
-    # run 7
-    cycle, push, push_data, pop, pop_data
-        1,    1,        07,   0,       xx
-        2,    0,        xx,   1,       xx
-        3,    0,        xx,   0,       06
+```
+# run 7
+cycle, push, push_data, pop, pop_data
+    1,    1,        07,   0,       xx
+    2,    0,        xx,   1,       xx
+    3,    0,        xx,   0,       06
+```
 
 For that capture, it prints:
 
-    FAILED: line 4, cycle 2 (event 1): a pop returned 0x6, which isn't the oldest value; the model held [0x7]
+```
+FAILED: line 4, cycle 2 (event 1): a pop returned 0x6, which isn't the oldest value; the model held [0x7]
+```
 
 If it can't read its input, it prints the error and no answer, and exits with 2.
 

@@ -1,30 +1,10 @@
 #!/bin/sh
-# Builds README.md's program that checks a capture on standard input, and gives it the README's own
-# capture and some of ten million lines.
-set -e
-
-package=$PWD
-suite=$(mktemp -d)
-trap 'rm -rf "$suite"' EXIT
-cd "$suite"
-mkdir src
-grep '^stet ' "$package/package.stet" > package.stet
-stet add "$package" hw/fifoscore > added.txt 2>&1 || { cat added.txt; exit 1; }
-
-sed -n '/^## Captures/,/^\*\*Form/p' "$package/README.md" > section.md
-sed -n '/^```stet/,/^```$/p' section.md | grep -v '^```' > readme.stet
-
-# Builds that program, with some edits for sed.
-build() {
-  sed "$1" readme.stet > src/main.stet
-  stet build
-}
+# Builds programs that check a capture on standard input, and gives them some of ten million lines.
+# The first is README.md's, which also gets the README's own capture.
+. test/helpers.sh
 
 # Takes an exit code and a printed answer, and the capture on standard input.
-expect_answer() {
-  output=$(tmp/main) && code=0 || code=$?
-  [ "$code: $output" = "$1: $2" ] || { echo "expected '$1: $2', but got '$code: $output'"; exit 1; }
-}
+expect_answer() { expect_run "$1" "$2" tmp/main; }
 
 # Takes a standard input that can't be read.
 expect_read_error() {
@@ -47,9 +27,10 @@ long_capture() {
   }'
 }
 
-build ''
-sed -n '/^    # run/,/^$/s/^    //p' section.md |
-  expect_answer 1 "$(sed -n 's/^    FAILED/FAILED/p' section.md)"
+start_project program
+readme_block 'Captures' 1 > src/main.stet
+stet build
+readme_block 'Captures' 2 | expect_answer 1 "$(readme_block 'Captures' 3)"
 expect_answer 2 'UNREADABLE: the capture has no events' < /dev/null
 expect_read_error < src
 expect_read_error <&-
@@ -72,7 +53,17 @@ awk 'BEGIN {
 
 # Each edge of a full queue is split, with its flags on the first line, and has a comment to be told
 # from an event.
-build 's/latency: 1/mode: fifoscore.allow_cycle_repeats(), &/'
+cat > src/main.stet <<'STET'
+import io
+import hw/fifoscore { CaptureChecker, allow_cycle_repeats }
+
+fn main() {
+  var checker = CaptureChecker.new(capacity: 2, mode: allow_cycle_repeats(), latency: 1)
+  io.each_stdin_line(line => checker.add_line(line))
+  Console.print("{checker.answer()}")
+}
+STET
+stet build
 awk 'BEGIN {
   print "_note,cycle,push,push_data,pop,pop_data,full,count\n,0,1,7,0,x,0,0\n,1,1,7,0,x,0,1"
   for (cycle = 2; cycle < 3333334; cycle++) {
@@ -83,9 +74,13 @@ awk 'BEGIN {
   'passed: 6,666,667 events, peak occupancy 2 at cycle 1, 2 left in the queue, 3,333,332 cycle repeats allowed'
 
 # The whole text at once. With a deep queue and a long latency, a slow search would show.
-build '/var checker/d; s/io.each_stdin_line.* catch/text = io.read_stdin() catch/
-  s/ { CaptureChecker }//
-  s/checker.answer()/fifoscore.check_capture(100_001, text, latency: 100_000)/'
+cat > src/main.stet <<'STET'
+import io
+import hw/fifoscore { check_capture }
+
+fn main() { Console.print("{check_capture(100_001, io.read_stdin(), latency: 100_000)}") }
+STET
+stet build
 long_capture 100000 100000 | expect_answer 0 \
   'passed: 10,000,000 events, peak occupancy 100000 at cycle 99999, 100000 left in the queue'
 

@@ -2,15 +2,9 @@
 # Builds programs that import the package, to check what only an importer can see: that it isn't
 # warned of guards or loops, that each opt-out can be forbidden, that the claims can be proved for a
 # type of its own, and that a long trace goes through.
-set -e
+. test/helpers.sh
 
-package=$PWD
-suite=$(mktemp -d)
-trap 'rm -rf "$suite"' EXIT
-cd "$suite"
-mkdir src
-grep '^stet ' "$package/package.stet" > package.stet
-stet add "$package" hw/fifoscore > added.txt 2>&1 || { cat added.txt; exit 1; }
+start_project program
 if grep -E 'unproved guard|may not terminate' added.txt; then exit 1; fi
 
 # Writes a program that replays an underflow and then a repeat of its cycle. It takes a mode, and an
@@ -27,13 +21,7 @@ STET
 
 expect_output() {
   stet build
-  output=$(tmp/main)
-  [ "$output" = "$1" ] || { echo "expected '$1', but got '$output'"; exit 1; }
-}
-
-expect_refusal() {
-  if stet build > refusal.txt 2>&1; then echo "this shouldn't build:"; cat src/main.stet; exit 1; fi
-  grep -q "error: $1:" refusal.txt || { cat refusal.txt; exit 1; }
+  expect_run 0 "$1" tmp/main
 }
 
 unlimited=$(cat package.stet)
@@ -43,7 +31,7 @@ forbid() { printf '%s\nlimits\n  nobody may use %s\n' "$unlimited" "$1" > packag
 expect_forbidden() {
   for mode in "$@"; do
     write_suite "$mode"
-    expect_refusal over-limits
+    expect_refusal over-limits: stet build
   done
 }
 
@@ -56,7 +44,7 @@ expect_output 'passed: 2 events, peak occupancy 0, 0 left in the queue, 1 underf
 
 for mode in "$tolerance" "$consent"; do
   write_suite "$mode" 'uses nothing'
-  expect_refusal missing-uses
+  expect_refusal missing-uses: stet build
 done
 
 # Each opt-out can be forbidden by name. The other still builds, and excuses only its own fault.
@@ -77,7 +65,7 @@ expect_forbidden "$tolerance" "$consent" "$both"
 for forged in 'tolerates_underflow: true, allows_cycle_repeats: true' \
     '..fifoscore.strict, allows_cycle_repeats: true'; do
   write_suite "fifoscore.Mode { $forged }"
-  expect_refusal private-field
+  expect_refusal private-field: stet build
 done
 
 # Nor can a program take an opt-out from the module that the marked functions get theirs from.
@@ -86,7 +74,7 @@ import hw/fifoscore/mode
 
 fn main() { Console.print("{mode.with_underflow.tolerates_underflow}") }
 STET
-expect_refusal not-listed
+expect_refusal not-listed: stet build
 
 write_suite 'fifoscore.strict' 'uses nothing'
 expect_output 'FAILED: cycle 1 (event 0): an empty queue was popped; the model held []'

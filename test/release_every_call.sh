@@ -1,16 +1,9 @@
 #!/bin/sh
 # Releases a program that makes every call that the package has, with each kind of value, since a
 # release proves the package's guards again for each type. A new call belongs here too.
-set -e
+. test/helpers.sh
 
-package=$PWD
-suite=$(mktemp -d)
-trap 'rm -rf "$suite"' EXIT
-cd "$suite"
-mkdir src
-grep '^stet ' "$package/package.stet" > package.stet
-stet add "$package" hw/fifoscore > added.txt 2>&1 || { cat added.txt; exit 1; }
-
+start_project program
 cat > src/main.stet <<'STET'
 import hw/fifoscore {
   CaptureChecker, Hex, Model, Scoreboard, allow_cycle_repeats, check_capture, replay,
@@ -71,5 +64,4 @@ fn main() {
 STET
 
 stet release
-output=$(out/main)
-[ "$output" = '0 wrong' ] || { echo "expected '0 wrong', but got '$output'"; exit 1; }
+expect_run 0 '0 wrong' out/main
