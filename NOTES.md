@@ -28,7 +28,7 @@
 - A printed summary ends with its counts of underflows, cycle repeats and values dropped by reset, in that order, and leaves out any that's 0.
 - A printed verdict or answer is one line. A fault's value is written as it would be among the model's contents, so a Text has quotes and escapes. A problem quotes its cell or name in the same way, without the spaces around it, and a byte that isn't UTF-8 prints as U+FFFD.
 - In a capture, a line of nothing but spaces is blank. A tab isn't a space, so a cell that's read is bad if it has one, and a line of tabs isn't blank.
-- A `#` begins a comment only as the line's first character.
+- A `#` after a space doesn't begin a comment.
 - A CR with no LF after it doesn't end a line, so it's part of the last cell.
 - A byte-order mark is part of the first line, though README.md's capture program has dropped it by then.
 - Column names are case-sensitive, and an empty one is unknown. A name is repeated where it appears the second time. Names that begin with `_` may repeat.

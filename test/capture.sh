@@ -1,6 +1,6 @@
 #!/bin/sh
 # Builds programs that check a capture on standard input, and gives them some of ten million lines.
-# The first is README.md's, which also gets the README's own capture.
+# The first is README.md's, which is set up and run by the commands that it shows.
 . test/helpers.sh
 
 # Takes an exit code and a printed answer, and the capture on standard input.
@@ -27,10 +27,17 @@ long_capture() {
   }'
 }
 
-start_project program
-readme_block 'Captures' 1 > src/main.stet
-stet build
-readme_block 'Captures' 2 | expect_answer 1 "$(readme_block 'Captures' 3)"
+step() { readme_block 'Check a capture' "$1"; }
+
+ln -s "$package" "$suite/fifoscore"
+mkdir "$suite/newcomer"
+cd "$suite/newcomer"
+sh -ec "$(step 1)"
+step 2 > src/main.stet
+step 3 > capture.txt
+expect_run 1 "$(step 5)" sh -ec "$(step 4)"
+sed s/06/07/ capture.txt | expect_answer 0 "$(step 6)"
+
 expect_answer 2 'UNREADABLE: the capture has no events' < /dev/null
 expect_read_error < src
 expect_read_error <&-

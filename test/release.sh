@@ -12,7 +12,7 @@ start_project program
 readme_block 'Replay a trace' 1 > src/main.stet
 expect_release 1 "$(readme_block 'Replay a trace' 2)"
 
-readme_block 'Captures' 1 > src/main.stet
+readme_block 'Check a capture' 2 > src/main.stet
 expect_release 2 'UNREADABLE: the capture has no events'
 
 cat > src/main.stet <<'STET'
