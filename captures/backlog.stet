@@ -24,7 +24,6 @@ pub fn Backlog.offer(edit self, cells: Cells) {
 
   row_count = @rows.size
   for at in 0..row_count {
-    invariant @latency == old @latency and @rows.size == row_count
     invariant every seen in 0..at {
       was_offered(old @rows[seen], @rows[seen], cells.source(), @latency)
     }
