@@ -125,6 +125,7 @@ fn Judge.keep(edit self, cells: Cells) {
   @backlog.push(@cycle.read(cells, @backlog.latency))
 }
 
+// Brings the backlog up to date with the latest line, even if that line wasn't kept.
 fn Judge.offer(edit self, cells: Cells) {
   proved require is_consistent(self, @lines.size - 1), @lines.last() == cells.source()
 
