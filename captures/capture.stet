@@ -5,7 +5,6 @@
 
 part proofs/capture
 
-import hint
 import ../mode { Mode, strict }
 import ../promises/capture_rules {
   answers_bad_header, cells_of, event_lines, has_bad_header, header_at, is_right_answer, is_skipped,
@@ -123,15 +122,13 @@ fn CaptureChecker.take_line(edit self, line: [u8]) {
 
 // Sets the layout, or else returns the answer for a bad header.
 fn take_header(edit layout: Layout?, number: Int, line: [u8]) -> Answer? {
-  // This runs once. Inlined, its table of names would be set up in every call of add_line.
-  hint.no_inline()
-
   layout = Layout.parse(line) catch problem { return :unreadable(number, problem) }
   none
 }
 
-// Gives the judge an event line, and returns the answer if that settles it.
-fn take_event(edit judge: Judge, layout: Layout, number: Int, line: [u8]) -> Answer? {
+// Gives the judge an event line, and returns the answer if that settles it. Without `inline`, it's
+// take_line that gets inlined, and every call of add_line then pays to prepare for a header.
+inline fn take_event(edit judge: Judge, layout: Layout, number: Int, line: [u8]) -> Answer? {
   spec lines = old judge.lines + [line_of(number, layout.names, line)]
 
   proved require judge.is_unsettled(), not is_skipped(line)
